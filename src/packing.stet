@@ -1,0 +1,111 @@
+// Chooses the items that are worth the most, within the budget and with every section represented.
+//
+// This is the knapsack problem, and it's solved exactly. The search goes through the items once,
+// keeping only the plans that no other plan matches in score with as few words. So it never keeps
+// more plans than there are totals of words, or totals of scores, however large the budget is.
+
+pub type Score = u32
+
+// Items with the same `section` number belong to the same section.
+pub data Item { section: Size, words: Size, score: Score }
+
+// The positions of the items in a plan, from the last back to the first. Plans share their trails.
+type Trail = start | took(Size, Frozen<Trail>)
+
+// A selection from the items so far, with its totals.
+type Plan { words: Size, score: Int, trail: Frozen<Trail> }
+
+// Returns the positions of the chosen items in ascending order, or none if the sections can't all
+// be represented within the budget. The items have to be sorted by section.
+pub fn pack(items: [Item], budget: Size) -> List<Size>? {
+  require every at in 1..items.size { items[at - 1].section <= items[at].section }
+
+  // The plans in `open` represent every section before the current one, and those in `complete`
+  // represent the current one as well.
+  var open = List<Plan>()
+  var complete: List<Plan> = [Plan { words: 0, score: 0, trail: Frozen.of(Trail.start) }]
+  var section = -1
+  for at, item in items {
+    if item.words > budget { continue }
+    if item.section != section {
+      open = replace(edit complete, [])
+      section = item.section
+    }
+
+    taken = with_item(open, at, item, budget)
+    open = merge(open, taken)
+    complete = merge(complete, taken)
+  }
+
+  best = try complete.max_by(plan => plan.score)
+  positions(best.trail)
+}
+
+// Adds the item to each plan that has room for it, and drops the other plans.
+fn with_item(plans: [Plan], at: Size, item: Item, budget: Size) -> List<Plan> {
+  var longer = List<Plan>()
+  for plan in plans {
+    if plan.words + item.words <= budget {
+      longer.push(Plan {
+        words: plan.words + item.words,
+        score: plan.score + item.score,
+        trail: Frozen.of(Trail.took(at, plan.trail)),
+      })
+    }
+  }
+
+  longer
+}
+
+// Merges two lists that are in order of words, leaving out each plan that an earlier one is as good
+// as. In a tie, the plan from `first` is kept.
+fn merge(first: [Plan], second: [Plan]) -> List<Plan> {
+  var merged = List<Plan>(), i = 0, j = 0
+  while i < first.size or j < second.size {
+    if j == second.size or (i < first.size and not comes_before(second[j], first[i])) {
+      keep_if_better(edit merged, first[i])
+      i += 1
+    } else {
+      keep_if_better(edit merged, second[j])
+      j += 1
+    }
+  }
+
+  merged
+}
+
+fn comes_before(plan: Plan, other: Plan) -> Bool {
+  plan.words < other.words or (plan.words == other.words and plan.score > other.score)
+}
+
+fn keep_if_better(edit plans: List<Plan>, plan: Plan) {
+  if plans.last() is some(last) and last.words <= plan.words and last.score >= plan.score { return }
+  plans.push(plan)
+}
+
+fn positions(trail: Frozen<Trail>) -> List<Size> {
+  var found = List<Size>(), rest = trail
+  while rest is :took(at, earlier) {
+    found.push(at)
+    rest = earlier
+  }
+
+  found.reversed()
+}
+
+// Returns the smallest budget, from `budget` up, for which `pack` finds a selection. A larger
+// budget can let in a section whose items were all too long, which then needs room too.
+pub fn next_workable_budget(items: [Item], budget: Size) -> Size {
+  var shortest = Map<Size, Size>()
+  for item in items {
+    edit words = shortest.get_or_insert(item.section, item.words)
+    words = min(words, item.words)
+  }
+
+  var needed: Size = 0
+  for words in shortest.values().sorted() {
+    if words <= max(budget, needed) { needed += words }
+  }
+
+  max(budget, needed)
+}

@@ -1,0 +1,78 @@
+fn item(section: Size, words: Size, score: Score) -> Item { Item { section, words, score } }
+
+test "two good items beat the single best one" {
+  expect pack([item(0, 60, 10), item(0, 50, 7), item(0, 50, 7)], 100) == [1, 2]
+}
+
+test "a section gets its place even at a cost in score" {
+  expect pack([item(0, 50, 9), item(0, 50, 8), item(1, 40, 0)], 100) == [0, 2]
+}
+
+test "a section whose items are all too long is left out" {
+  expect pack([item(0, 10, 1), item(1, 101, 9), item(2, 90, 1)], 100) == [0, 2]
+}
+
+test "sections that fit alone but not together have no selection" {
+  items = [item(0, 60, 1), item(1, 60, 1), item(2, 110, 1), item(3, 500, 1)]
+  expect pack(items, 100) is none
+  expect next_workable_budget(items, 100) == 230
+}
+
+test "nothing is chosen when nothing fits" {
+  expect pack([], 10) == []
+  expect pack([item(0, 11, 5)], 10) == []
+}
+
+test "a tie goes to fewer words, and then to the earlier item" {
+  expect pack([item(0, 9, 5), item(0, 8, 5), item(0, 8, 5)], 10) == [1]
+  expect pack([item(0, 1, 5), item(0, 1, 0)], 10) == [0]
+}
+
+test "huge budgets and scores take no longer" {
+  huge = item(0, 1 << 40, u32.max_value())
+  expect pack([huge, huge, huge], 1 << 41) == [0, 1]
+}
+
+// The numbers are small so that ties and exact fits are common.
+type SmallItem { section: Size, words: Size, score: Score }
+  where section < 4 and words <= 12 and score <= 5
+
+type SmallItems = List<SmallItem> where it.size <= 8
+type SmallBudget = Size where it <= 40
+
+fn sorted_items(drawn: SmallItems) -> List<Item> {
+  drawn.map(small => item(small.section, small.words, small.score)).sorted_by(one => one.section)
+}
+
+// Tries every subset, and returns those that the spec allows.
+fn allowed_subsets(items: [Item], budget: Int) -> List<List<Size>> {
+  var subsets: List<List<Size>> = [[]]
+  for at in 0..items.size { subsets += subsets.map(subset => subset + [at]) }
+  subsets.filter(subset => {
+    is_represented = items.all(one => {
+      one.words > budget or subset.any(at => items[at].section == one.section)
+    })
+
+    is_represented and subset.sum(at => items[at].words) <= budget
+  })
+}
+
+test "the choice is as good as trying every subset" (drawn: SmallItems, budget: SmallBudget) {
+  items = sorted_items(drawn)
+  allowed = allowed_subsets(items, budget)
+  chosen = pack(items, budget) else {
+    expect allowed.is_empty()
+    return
+  }
+
+  expect allowed.has(chosen)
+  expect chosen.sum(at => Int(items[at].score))
+    == allowed.map(subset => subset.sum(at => Int(items[at].score))).max()
+}
+
+test "the suggested budget is the first that works" (drawn: SmallItems, budget: SmallBudget) {
+  items = sorted_items(drawn)
+  suggested = next_workable_budget(items, budget)
+  expect suggested >= budget and pack(items, suggested) is not none
+  for smaller in budget..suggested { expect pack(items, smaller) is none }
+}
