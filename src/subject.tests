@@ -1,0 +1,33 @@
+test "the section is in brackets or before a colon" {
+  header =
+    each("[Events] Bake sale", "[ Events ]: Bake sale", "Events: Bake sale", "Events:Bake sale")
+  expect parse(header) == Subject { section: "Events", title: "Bake sale" }
+}
+
+test "replies and forwards keep their section" {
+  header = each("Re: [Lost pets] Tabby", "FWD: re: Lost pets: Tabby", "Fw:Lost  pets : Tabby")
+  expect parse(header) == Subject { section: "Lost pets", title: "Tabby" }
+}
+
+test "only the first name is the section" {
+  expect parse("Letters: Re: parking") == Subject { section: "Letters", title: "Re: parking" }
+  expect parse("[Council] Vote: 5-2") == Subject { section: "Council", title: "Vote: 5-2" }
+}
+
+test "a subject that names no section goes under Other" {
+  header = each("Bake sale", "Choir at 7:30", "See https://example.org", "[unclosed")
+  expect parse(header) == Subject { section: "Other", title: header }
+}
+
+test "a missing title is filled in" {
+  expect parse(each("", "Re:", "[]", ":")) == Subject { section: "Other", title: "Untitled" }
+  expect parse(each("[Events]", "Events:")) == Subject { section: "Events", title: "Untitled" }
+}
+
+test "any subject becomes one line that's safe to print" (before: Text, after: Text) {
+  subject = parse("{before}{each("", "\n", "\u{1b}", ": ", "] ")}{after}")
+  for text in [subject.section, subject.title] {
+    expect not text.is_blank()
+    for c in text.chars { expect not c.is_unsafe_to_print() }
+  }
+}
