@@ -1,0 +1,110 @@
+// Pulls the plain text out of a message, whatever its parts, encodings and attachments.
+import html
+import unicode
+import extra/mime
+import html/appearance
+
+// `is_damaged` means that some of the text couldn't be decoded, and is missing or replaced.
+pub data Body { text: Text, is_damaged: Bool }
+
+pub fn extract(message: mime.Part) -> Body {
+  var pieces = List<Text>(), is_damaged = false
+  for part in message.body_parts("text/plain") {
+    decoded = part.text_strict() catch _ {
+      is_damaged = true
+      part.text_lossy()
+    }
+
+    piece = tidy(plain_text(part.headers, decoded))
+    if not piece.is_empty() { pieces.push(piece) }
+  }
+
+  Body { text: pieces.join("\n\n"), is_damaged }
+}
+
+fn plain_text(headers: mime.Headers, decoded: Str) -> Text {
+  if headers.content_type() == "text/html" { return html_text(decoded) }
+  if not has_parameter(headers, "format", "flowed") { return decoded }
+  unflow(decoded, has_parameter(headers, "delsp", "yes"))
+}
+
+fn has_parameter(headers: mime.Headers, name: Str, value: Str) -> Bool {
+  headers.param_lossy("content-type", name) is some(found) and found.equals_no_case_ascii(value)
+}
+
+// Rejoins the lines that the sender's program wrapped (RFC 3676). It marks each break with a space,
+// and if `deletes_space` is set, the break may be in the middle of a word.
+fn unflow(text: Str, deletes_space: Bool) -> Text {
+  var joined = "", open_depth: Int? = none
+  for line in text.lines() {
+    depth = line.skip(0, ">")
+    content = line[depth..].trim_prefix(" ")
+    is_signature_mark = content == "-- "
+    if open_depth != depth or is_signature_mark {
+      joined.add(if depth == 0 { "\n" } else { "\n{line[..depth]} " })
+    }
+
+    is_wrapped = content.ends_with(" ") and not is_signature_mark
+    joined.add(if is_wrapped and deletes_space { content.trim_suffix(" ") } else { content })
+    open_depth = if is_wrapped { depth } else { none }
+  }
+
+  joined
+}
+
+// For mail that has no plain version. It keeps the words and the breaks between paragraphs.
+fn html_text(source: Str) -> Text {
+  var text = "", is_hidden = false
+  for token in html.tokenizer(source) {
+    match token {
+      :start(tag) => {
+        is_hidden = tag.name is "script" | "style" | "title"
+        add_break(edit text, tag.name)
+      }
+      :end(name) => {
+        is_hidden = false
+        add_break(edit text, name)
+      }
+      :text(run) => if not is_hidden { text.add(run.replace("\r", " ").replace("\n", " ")) }
+      :comment(_) => {}
+    }
+  }
+
+  text.lines().map(line => unicode.words(line).join(" ")).join("\n")
+}
+
+fn add_break(edit text: Text, tag: Str) {
+  match tag {
+    "p" => text.add("\n\n")
+    "br" => text.add("\n")
+    "td" | "th" => text.add(" ")
+    else => if appearance.separates_words(tag) and not text.trim_suffix(" ").ends_with("\n") {
+      text.add("\n")
+    }
+  }
+}
+
+// Ends lines with LF, and removes control characters, spaces at the ends of lines and extra blank
+// lines. The text is going to an editor in a terminal, and then into other people's mail.
+fn tidy(text: Str) -> Text {
+  var printable = ""
+  for c in text.replace("\r\n", "\n").chars {
+    if c == '\t' or unicode.category(c) is not :control {
+      printable.push_char(c)
+    } else if c.is_space() {
+      printable.push('\n')
+    }
+  }
+
+  var tidied = "", gap = ""
+  for line in printable.lines() {
+    if unicode.trim(line).is_empty() {
+      if not tidied.is_empty() { gap = "\n\n" }
+    } else {
+      tidied.add("{gap}{line.trim_end()}")
+      gap = "\n"
+    }
+  }
+
+  tidied
+}

@@ -1,0 +1,78 @@
+fn body_of(message: [u8]) -> Body { extract(mime.parse(message, mime.Limits {}).0) }
+
+const with_attachments = """
+  Content-Type: multipart/mixed; boundary=outer
+
+  --outer
+  Content-Type: multipart/alternative; boundary=inner
+
+  --inner
+  Content-Type: text/plain; charset=iso-8859-1
+  Content-Transfer-Encoding: quoted-printable
+
+  Caf=E9 well-=
+  known
+  --inner
+  Content-Type: text/html
+
+  <p>The HTML version</p>
+  --inner--
+  --outer
+  Content-Type: image/png; name=cat.png
+  Content-Transfer-Encoding: base64
+
+  iVBORw0KGgo=
+  --outer
+  Content-Type: text/plain
+  Content-Disposition: attachment; filename=minutes.txt
+
+  Attached minutes
+  --outer
+  Content-Type: text/plain; charset=utf-8
+  Content-Transfer-Encoding: base64
+
+  QWZ0ZXIgdGhlIHBob3Rv
+  --outer--
+  """
+
+test "only the message's own plain text is taken from multipart mail" {
+  expect body_of(with_attachments.replace("\n", each("\n", "\r\n")))
+    == Body { text: "Café well-known\n\nAfter the photo", is_damaged: false }
+}
+
+test "a message that's only an attachment has no text" {
+  expect body_of("Content-Type: application/pdf\n\n%PDF-1.4").text == ""
+}
+
+test "mail with no plain version is read from its HTML" {
+  page =
+    "<title>x</title><style>p \{}</style><p>Lost:\n <b>tab</b>by &amp; kitten</p><p>Call<br>Al</p>"
+  expect body_of("Content-Type: text/html\n\n{page}").text == "Lost: tabby & kitten\n\nCall\nAl"
+  cells = "<div>a</div><div>b</div>c<table><tr><td>d<td>e</table>"
+  expect body_of("Content-Type: text/html\n\n{cells}").text == "a\nb\nc\nd e"
+}
+
+test "flowed lines are joined, but not across a quote or a signature" {
+  flowed = "Content-Type: text/plain; format=Flowed"
+  expect body_of("{flowed}\n\nBake \nsale \n> Old \n> news\n From me \n-- \nAl").text
+    == "Bake sale\n> Old news\nFrom me\n--\nAl"
+  expect body_of("{flowed}; delsp=yes\n\nA  \nwell- \nknown cat").text == "A well-known cat"
+}
+
+test "control characters and spare blank lines are removed" {
+  expect body_of("Subject: x\n\n\n \n  One\u{1b}\u{0} \r\n\r\n\r\ntwo\tand\rthree\n\n").text
+    == "  One\n\ntwo\tand\nthree"
+}
+
+test "text that can't all be decoded is kept, and marked as damaged" {
+  expect body_of(concat(["Content-Type: text/plain; charset=utf-8\n\nCaf", [0xe9], " open"]))
+    == Body { text: "Caf\u{fffd} open", is_damaged: true }
+}
+
+test "a damaged message never puts a control character in the text" (position: u16, byte: u8) {
+  var message = copy with_attachments.bytes
+  message[Int(position) % message.size] = byte
+  for c in body_of(message).text.chars {
+    expect c is '\n' | '\t' or unicode.category(c) is not :control
+  }
+}
