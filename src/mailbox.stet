@@ -1,0 +1,96 @@
+// Turns an exported mailbox into submissions, grouped by section.
+import codec
+import sha256
+import system
+import unicode
+import extra/mbox
+import extra/mime
+import ./body
+import ./subject { Subject }
+import ./words
+
+// `id` comes from the submission's own text and not from its place in the file, so scores still go
+// with the right items after the mailbox is exported again.
+pub data Submission { id: Text, section: Size, title: Text, body: Text, words: Size }
+
+// A submission's `section` is a position in `section_names`, and the submissions are sorted by it.
+// Otherwise, sections and submissions are both in the order that they arrived.
+pub data Mailbox {
+  section_names: List<Text> = [],
+  submissions: List<Submission> = [],
+  warnings: List<Text> = [],
+}
+
+const short_id_size = 8
+
+// Holds one message in memory at a time, and keeps only its text. `source` returns the file's next
+// chunk, or none at its end.
+pub fn read<E>(
+  source: fn() -> List<u8>? fails E | mbox.FormatError | mbox.TooLargeError,
+) -> Mailbox {
+  var reader = mbox.Reader.new(), collector = Collector {}
+  reader.max_message_bytes = system.no_limit
+  while reader.next(source) is some(message) {
+    if not message.is_folder_data() { collector.add(message) }
+  }
+
+  collector.finish()
+}
+
+// Until `finish`, each submission's id is its whole digest.
+type Collector {
+  mailbox: Mailbox = Mailbox {},
+  message_count: Size = 0,
+  section_by_key: Map<Text, Size> = Map(),
+  message_by_digest: Map<Text, Size> = Map(),
+}
+
+fn Collector.add(edit self, take message: mbox.Message) {
+  @message_count += 1
+  flags = message.take_flags()
+  (root, problems) = mime.parse(message.bytes, mime.Limits {})
+  heading = subject.parse(root.headers.get_text("subject") else "")
+  content = body.extract(root)
+  word_count = words.count(content.text)
+  key = unicode.name_key(heading.section)
+  digest = codec.hex(sha256.sha256("{key}\n{heading.title}\n{content.text}"))
+
+  if flags.standard.has(:deleted) { return @warn(heading, "is left out: it's marked as deleted") }
+  if word_count == 0 { return @warn(heading, "is left out: it has no text") }
+  if @message_by_digest.get(digest) is some(earlier) {
+    return @warn(heading, "is left out: it repeats message {earlier}")
+  }
+
+  if content.is_damaged or not problems.is_empty() {
+    @warn(heading, "is damaged, so check its text")
+  }
+
+  section = @section_by_key.get_or_insert(key, @mailbox.section_names.size)
+  if section == @mailbox.section_names.size { @mailbox.section_names.push(heading.section) }
+  @message_by_digest[digest] = @message_count
+  @mailbox.submissions.push(Submission {
+    id: digest,
+    section,
+    title: heading.title,
+    body: content.text,
+    words: word_count,
+  })
+}
+
+fn Collector.warn(edit self, heading: Subject, problem: Str) {
+  @mailbox.warnings.push("message {@message_count} ([{heading.section}] {heading.title}) {problem}")
+}
+
+// Shortens each id, unless two would then be the same.
+fn Collector.finish(take self) -> Mailbox {
+  var mailbox = take @mailbox, uses = Map<Text, Int>()
+  for submission in mailbox.submissions { uses.increment(submission.id.first_bytes(short_id_size)) }
+  for edit submission in mailbox.submissions {
+    if uses.get(submission.id.first_bytes(short_id_size)) == 1 {
+      submission.id.truncate(short_id_size)
+    }
+  }
+
+  mailbox.submissions.sort_by(submission => submission.section)
+  mailbox
+}

@@ -1,0 +1,56 @@
+import ./samples { mail, mailbox_of }
+
+test "submissions are counted, and grouped by section whatever its case" {
+  box = mailbox_of([
+    mail("[Events] Fair", "From noon, all-day fun"),
+    mail("=?utf-8?Q?Caf=C3=A9?=: Opening", "Free tea"),
+    mail("EVENTS: Choir", "Sing at 7:30"),
+  ])
+
+  expect box.section_names == ["Events", "Café"]
+  expect box.submissions.map(one => "{one.section} {one.title} {one.words} {one.body}")
+    == ["0 Fair 4 From noon, all-day fun", "0 Choir 3 Sing at 7:30", "1 Opening 2 Free tea"]
+
+  expect box.warnings.is_empty()
+}
+
+test "every message that's left out or damaged gets a warning" {
+  box = mailbox_of([
+    mail("[Events] Fair", "Come along"),
+    mail("Fwd: events: Fair", "Come along"),
+    mail("[Pets] Photo", " - "),
+    mail("[Ads] Pills", "Buy now", "X-Status: D\n"),
+    mail("[Events] Cut", "--b\n\nHalf of", "Content-Type: multipart/mixed; boundary=b\n"),
+  ])
+
+  expect box.section_names == ["Events"]
+  expect box.submissions.map(one => one.body) == ["Come along", "Half of"]
+  expect box.warnings == [
+    "message 2 ([events] Fair) is left out: it repeats message 1",
+    "message 3 ([Pets] Photo) is left out: it has no text",
+    "message 4 ([Ads] Pills) is left out: it's marked as deleted",
+    "message 5 ([Events] Cut) is damaged, so check its text",
+  ]
+}
+
+test "an id doesn't depend on the other mail, or on being read" {
+  alone = mailbox_of([mail("[Events] Fair", "Come along")])
+  later =
+    mailbox_of([mail("[Pets] Cat", "Lost"), mail("[Events] Fair", "Come along", "Status: RO\n")])
+  expect alone.submissions[0].id == later.submissions[1].id
+  expect later.submissions[0].id != later.submissions[1].id
+}
+
+test "submissions whose digests begin alike still have different ids" {
+  [first, second] = mailbox_of([
+    mail("[Events] Fair", "19393"),
+    mail("[Events] Fair", "87480"),
+  ]).submissions else panic("both are kept")
+  expect first.id.first_bytes(short_id_size) == second.id.first_bytes(short_id_size)
+  expect first.id != second.id
+}
+
+test "an empty file is an empty mailbox, and another kind of file is refused" {
+  expect mailbox_of([]) == Mailbox {}
+  expect mailbox_of(["Dear editor,\n"]) fails mbox.FormatError {}
+}
