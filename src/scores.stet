@@ -1,6 +1,7 @@
 // The score sheet: a line for each submission, on which the editor writes what it's worth.
 import unicode
 import ./mailbox { Mailbox, Submission }
+import ./packing { Score }
 
 const instructions = "# Replace each ? with a whole number (higher is better), or with skip.\n"
 
@@ -15,4 +16,63 @@ fn blank_lines(box: Mailbox, submissions: [Submission]) -> Text {
   ])
 
   unicode.format_table(rows, [:left, :left, :right])
+}
+
+// A submission that the editor wants considered.
+pub data Candidate { submission: Submission, score: Score }
+
+// `candidates` are in the mailbox's order. `unknown_ids` were on the sheet but not in the mailbox.
+pub data Scored { candidates: List<Candidate>, unknown_ids: List<Text> }
+
+// `unscored` holds the lines that the sheet lacks.
+pub type SheetError = bad_line(Size) | repeated_id(Size) | unscored(Text)
+
+pub SheetError is Shown {
+  fn text(self) -> Text {
+    match self {
+      :bad_line(number) => "line {number} should begin with a score (a whole number from 0 to {u32.max_value()}, or skip) and an id"
+      :repeated_id(number) => "line {number} has an id that's already on the sheet"
+      :unscored(lines) => "these items need a score, or skip:\n{lines.trim_end()}"
+    }
+  }
+}
+
+type Mark = worth(Score) | skip | blank
+
+// Every submission needs a mark, so that one that arrived late isn't passed over unseen.
+pub fn apply(sheet: Str, box: Mailbox) -> Scored {
+  var marks = parse(sheet), candidates = List<Candidate>(), unscored = List<Submission>()
+  for submission in box.submissions {
+    match marks.swap_remove(submission.id) else :blank {
+      :worth(score) => candidates.push(Candidate { submission, score })
+      :skip => {}
+      :blank => unscored.push(submission)
+    }
+  }
+
+  if not unscored.is_empty() { fail SheetError.unscored(blank_lines(box, unscored)) }
+  Scored { candidates, unknown_ids: marks.keys().sorted() }
+}
+
+// Reads each line's mark and id. The rest of a line is only there for the editor to read.
+fn parse(sheet: Str) -> Map<Text, Mark> {
+  var marks = Map<Text, Mark>()
+  for index, line in sheet.lines() {
+    fields = unicode.words(line)
+    if fields.is_empty() or fields[0].starts_with("#") { continue }
+    [written, id, ..] = fields else fail SheetError.bad_line(index + 1)
+    mark = parse_mark(written) else fail SheetError.bad_line(index + 1)
+    if marks.has(id) { fail SheetError.repeated_id(index + 1) }
+    marks[id] = mark
+  }
+
+  marks
+}
+
+fn parse_mark(written: Str) -> Mark? {
+  match written.lower_ascii() {
+    "?" => :blank
+    "skip" => :skip
+    else => :worth(try Score.of(try written.parse_digits(10)))
+  }
 }
