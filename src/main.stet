@@ -2,17 +2,109 @@
 import cli
 import io
 import extra/mbox
+import ./draft
+import ./editing
 import ./mailbox { Mailbox }
-import ./scores
+import ./scores { Candidate }
+import ./selection
 
 // Packs a week's submissions into a newsletter digest that fits a word budget.
 type Command =
-  | list(mailbox: cli.File)  // print a score sheet with a line for each submission
+  | list(mailbox: cli.File)          // print a score sheet with a line for each submission
+  | pack(mailbox: cli.File, Pack)    // choose the best items, edit the draft and copy it
+  | resume(draft: cli.File, Resume)  // edit a draft that wasn't copied, and copy it
+
+data Pack {
+  budget: Budget,    // the most words that the digest may have
+  scores: cli.File,  // the score sheet, filled in
+}
+
+data Resume {
+  budget: Budget,  // the most words that the digest may have
+}
+
+type Budget = Size where it > 0, "must be at least 1"
 
 Command is cli.Cli
+Pack is cli.Cli { budget as "-b --budget WORDS", scores as "-s --scores SHEET" }
+Resume is cli.Cli { budget as "-b --budget WORDS" }
 
-// Why a run ended without doing its job.
-type Failure = bad_input(Text)
+// Why a run ended without doing its job. Each case holds the message for the user.
+type Failure = not_copied(Text) | bad_input(Text)
+
+fn main() -> u8 {
+  command = cli.read<Command>("digest") catch e { return cli.report(e) }
+  run(command) catch failure {
+    match failure {
+      :not_copied(message) => {
+        tell(message)
+        return 1
+      }
+      :bad_input(message) => {
+        tell(message)
+        return 2
+      }
+    }
+  }
+
+  0
+}
+
+fn run(command: Command) {
+  match command {
+    :list(file) => Console.print(scores.blank_sheet(read_mailbox(file)).trim_end())
+    :pack(file, options) => pack(file, options)
+    :resume(file, options) => finish(read_text(file), options.budget)
+  }
+}
+
+fn pack(file: cli.File, options: Pack) {
+  box = read_mailbox(file)
+  candidates = read_scores(options.scores, box)
+  chosen = selection.choose(candidates, options.budget) catch e {
+    fail Failure.not_copied(match e {
+      :nothing_to_pack => "there are no submissions to choose from"
+      :nothing_fits => "every submission is longer than the budget"
+      :crowded(workable) => "one item from each section won't fit. Raise the budget to {workable}, or skip a section's items"
+    })
+  }
+
+  Console.print(selection.summary(box.section_names, candidates, chosen, options.budget))
+  finish(draft.compose(box.section_names, chosen.map(one => one.submission)), options.budget)
+}
+
+fn finish(text: Str, budget: Budget) {
+  outcome = editing.edit_and_copy(text, budget) catch e {
+    fail Failure.not_copied("not copied: the draft's temporary file couldn't be used: {e}")
+  }
+
+  match outcome {
+    :copied(words) => Console.print("Copied to the clipboard: {words} of {budget} words.")
+    :not_copied(reason, edits) => {
+      if edits is :unsaved(edited) { Console.print(edited) }
+      fail Failure.not_copied("not copied: {explain(reason, budget)}{way_back(edits, budget)}")
+    }
+  }
+}
+
+fn explain(reason: editing.Reason, budget: Budget) -> Text {
+  match reason {
+    :over_budget(words) =>
+      "the draft is {(words - budget).with_noun("word", "words")} over budget ({words} of {budget})"
+    :emptied => "the draft has no words"
+    :no_clipboard => "the clipboard isn't available. On Linux it needs wl-copy, xclip or xsel"
+    :no_editor => "set VISUAL or EDITOR to your editor's command"
+    :editor_failed => "the editor didn't exit normally"
+  }
+}
+
+fn way_back(edits: editing.Edits, budget: Budget) -> Text {
+  match edits {
+    :nothing => ""
+    :in_file(file) => "\nYour edits are kept. To carry on: digest resume --budget {budget} {file}"
+    :unsaved(_) => "\nYour edits couldn't be kept in a file, so they're printed above."
+  }
+}
 
 fn read_mailbox(file: cli.File) -> Mailbox {
   box = {
@@ -29,21 +121,18 @@ fn read_mailbox(file: cli.File) -> Mailbox {
   box
 }
 
+fn read_scores(file: cli.File, box: Mailbox) -> List<Candidate> {
+  sheet = read_text(file)
+  scored = scores.apply(sheet, box) catch e { fail Failure.bad_input("{file.text()}: {e}") }
+  for id in scored.unknown_ids {
+    tell("{file.text()}: {id} isn't in the mailbox, so it's ignored")
+  }
+
+  scored.candidates
+}
+
+fn read_text(file: cli.File) -> Text {
+  io.read_text(file.path()) catch e { fail Failure.bad_input("{e}") }
+}
+
 fn tell(message: Str) { io.print_error("digest: {message}") }
-
-fn run(command: Command) {
-  match command {
-    :list(file) => Console.print(scores.blank_sheet(read_mailbox(file)).trim_end())
-  }
-}
-
-fn main() -> u8 {
-  command = cli.read<Command>("digest") catch e { return cli.report(e) }
-  run(command) catch failure {
-    :bad_input(message) = failure
-    tell(message)
-    return 2
-  }
-
-  0
-}

@@ -1,5 +1,10 @@
 // These tests run the real main on a simulated machine.
-import server/scenarios { CommandResult, run_command, start_command, write_file }
+import io
+import tasks
+import server/scenarios {
+  CommandResult, read_file, run_command, remove_file, set_disk_fault, start_command, wait,
+  write_file,
+}
 import ./samples { mail }
 
 fn week() -> Text {
@@ -10,8 +15,62 @@ fn week() -> Text {
   ].join("")
 }
 
-fn with_tool(scene: fn()) {
-  scenarios.run(main, autostart: false, files: [("week.mbox", week())], scene)
+const marks = "5 2a338f26\n9 c98d3873\n1 78d5eb2c\n"
+const pack_eight = "pack week.mbox --scores marks --budget 8"
+
+const summary = """
+  out  score 5  4 words  [Events] Bake sale
+  in   score 9  6 words  [Events] Choir
+  in   score 1  2 words  [Lost pets] Tabby
+  Chose 2 of 3: 8 of 8 words, with a score of 10.
+
+  """
+
+const first_draft = """
+  === Events ===
+
+  --- Choir ---
+
+  We sing at 7:30 on Friday
+
+  === Lost pets ===
+
+  --- Tabby ---
+
+  Call 555-0142
+
+  """
+
+// Plays the editor and the clipboard. The editor saves what's in the file "typed", if there is one.
+// Each of them fails if there's a file that says so.
+fn desktop(program: Str) -> u8 {
+  {
+    if program.ends_with("sh") { return play_editor() }
+    if io.exists("clipboard-fails") { return 1 }
+    io.save("clipboard", io.read_stdin())
+  } catch e {
+    panic("the desktop couldn't use its files: {e}")
+  }
+
+  0
+}
+
+fn play_editor() -> u8 {
+  file = Env.get("APP_FILE") else panic("std/user names the draft in this variable")
+  if io.exists("typed") { io.save("{file}", io.read("typed")) }
+  _ = tasks.sleep(2s)
+  if io.exists("editor-fails") { 1 } else { 0 }
+}
+
+fn with_tool(editor: Str = "EDITOR=ed", scene: fn()) {
+  scenarios.run(
+    main,
+    autostart: false,
+    settings: [editor, "DISPLAY=:0", "TMPDIR=temp"],
+    files: [("week.mbox", week()), ("marks", marks), ("temp/other", "")],
+    other_programs: desktop,
+    scene,
+  )
 }
 
 test "list prints a score sheet" with scenarios {
@@ -52,5 +111,175 @@ test "a reader that goes away ends the tool with 141" with scenarios {
     process = start_command("list week.mbox")
     process.close_output()
     expect process.wait_for_exit(1m) == 141
+  })
+}
+
+test "an untouched draft that fills the budget is copied" with scenarios {
+  with_tool(() => {
+    expect run_command(pack_eight)
+      == CommandResult { stdout: "{summary}Copied to the clipboard: 8 of 8 words.\n" }
+    expect read_file("clipboard") == first_draft
+  })
+}
+
+test "what's saved is recounted, and copied only if it fits" with scenarios {
+  with_tool(() => {
+    words = each(0..=10)
+    typed = "=== Events ===\n" + "well-known ".repeat(words)
+    write_file("typed", typed)
+    ran = run_command(pack_eight)
+    if 1 <= words <= 8 {
+      expect ran
+        == CommandResult { stdout: "{summary}Copied to the clipboard: {words} of 8 words.\n" }
+      expect read_file("clipboard") == typed
+    } else {
+      expect ran.exit_code == 1 and read_file("clipboard") is none
+      expect ran.stderr.lines()[0] == match words {
+        0 => "digest: not copied: the draft has no words"
+        9 => "digest: not copied: the draft is 1 word over budget (9 of 8)"
+        else => "digest: not copied: the draft is 2 words over budget (10 of 8)"
+      }
+    }
+  })
+}
+
+test "nothing is copied without an editor, or after one that fails" with scenarios {
+  (editor, reason) = each(
+    ("EDITOR=", "set VISUAL or EDITOR to your editor's command"),
+    ("EDITOR=ed", "the editor didn't exit normally"),
+  )
+
+  with_tool(editor, () => {
+    write_file("editor-fails", "")
+    expect run_command(pack_eight)
+      == CommandResult { exit_code: 1, stdout: summary, stderr: "digest: not copied: {reason}\n" }
+    expect read_file("clipboard") is none
+  })
+}
+
+test "a section that's too long for the budget is shown as left out" with scenarios {
+  with_tool(() => {
+    expect run_command("pack week.mbox -s marks -b 3").stdout == """
+      too long  score 5  4 words  [Events] Bake sale
+      too long  score 9  6 words  [Events] Choir
+      in        score 1  2 words  [Lost pets] Tabby
+      Chose 1 of 3: 2 of 3 words, with a score of 1.
+      Copied to the clipboard: 2 of 3 words.
+
+      """
+  })
+}
+
+test "there's no draft when the rules can't be met" with scenarios {
+  (arguments, reason) = each(
+    (
+      "-s marks -b 5",
+      "one item from each section won't fit. Raise the budget to 6, or skip a section's items",
+    ),
+    ("-s marks -b 1", "every submission is longer than the budget"),
+    ("-s skips -b 9", "there are no submissions to choose from"),
+  )
+
+  with_tool(() => {
+    write_file("skips", "skip 2a338f26\nskip c98d3873\nskip 78d5eb2c\n")
+    expect run_command("pack week.mbox {arguments}")
+      == CommandResult { exit_code: 1, stderr: "digest: {reason}\n" }
+    expect read_file("clipboard") is none
+  })
+}
+
+test "a sheet from an earlier export shows what has come and gone" with scenarios {
+  with_tool(() => {
+    write_file("marks", marks + "4 0ddba11\n")
+    expect run_command(pack_eight).stderr
+      == "digest: marks: 0ddba11 isn't in the mailbox, so it's ignored\n"
+
+    write_file("marks", "5 2a338f26\n9 c98d3873\n")
+    expect run_command(pack_eight) == CommandResult {
+      exit_code: 2,
+      stderr: "digest: marks: these items need a score, or skip:\n?  78d5eb2c  2 words  [Lost pets] Tabby\n",
+    }
+  })
+}
+
+test "the budget has to be a positive number" with scenarios {
+  with_tool(() => {
+    expect run_command("pack week.mbox -s marks {each("", "-b 0", "-b -5", "-b ten")}").exit_code
+      == 2
+  })
+}
+
+test "a draft that wasn't copied is kept, and can be finished later" with scenarios {
+  nine_words = "one two three four five six seven eight nine\n"
+  (typed, trouble, reason) = each(
+    (nine_words, "no-trouble", "the draft is 1 word over budget (9 of 8)"),
+    ("=== Only a heading ===\n", "no-trouble", "the draft has no words"),
+    ("one two\n", "editor-fails", "the editor didn't exit normally"),
+    (
+      "one two\n",
+      "clipboard-fails",
+      "the clipboard isn't available. On Linux it needs wl-copy, xclip or xsel",
+    ),
+  )
+
+  with_tool(() => {
+    write_file("typed", typed)
+    write_file(trouble, "")
+    ran = run_command(pack_eight)
+    kept = ran.stderr.words().last() else panic("it says where the draft is")
+    resume = "resume --budget 8 {kept}"
+    expect ran == CommandResult {
+      exit_code: 1,
+      stdout: summary,
+      stderr: "digest: not copied: {reason}\nYour edits are kept. To carry on: digest {resume}\n",
+    }
+
+    expect read_file(kept) == typed and read_file("clipboard") is none
+
+    remove_file(trouble)
+    write_file("typed", "Trimmed now\n")
+    expect run_command(resume)
+      == CommandResult { stdout: "Copied to the clipboard: 2 of 8 words.\n" }
+    expect read_file("clipboard") == "Trimmed now\n"
+  })
+}
+
+test "resume opens the file that it's given, and holds it to the budget" with scenarios {
+  with_tool(() => {
+    write_file("kept", first_draft)
+    expect run_command("resume kept -b 7").stderr.lines()[0]
+      == "digest: not copied: the draft is 1 word over budget (8 of 7)"
+    expect read_file("clipboard") is none
+    expect run_command("resume kept -b 8").exit_code == 0
+    expect read_file("clipboard") == first_draft
+  })
+}
+
+test "edits that can't be kept in a file are printed" with scenarios {
+  with_tool(() => {
+    write_file("kept", "one two")
+    process = start_command("resume kept -b 1")
+    wait(1s)  // The editor is open now.
+    set_disk_fault(:full)
+    expect process.wait_for_exit(1m) == 1
+    expect process.stdout() == "one two\n"
+    expect process.stderr()
+      == "digest: not copied: the draft is 1 word over budget (2 of 1)\n"
+        + "Your edits couldn't be kept in a file, so they're printed above.\n"
+  })
+}
+
+test "two runs at once keep their own drafts" with scenarios {
+  with_tool(() => {
+    write_file("a", "first draft")
+    write_file("b", "second draft")
+    runs = [
+      (start_command("resume a -b 1"), "first draft"),
+      (start_command("resume b -b 1"), "second draft"),
+    ]
+    for (process, _) in runs { expect process.wait_for_exit(1m) == 1 }
+    for (process, text) in runs {
+      expect read_file(process.stderr().words().last() else panic("it names a file")) == text
+    }
   })
 }

@@ -18,15 +18,62 @@ expect_text() {
   grep -qF -- "$2" "$1" || { echo "expected '$2' in $1, but got: $(cat "$1")"; exit 1; }
 }
 
+# Stand-ins for the clipboard and the editor, so that the real ones are left alone.
+mkdir fakes temp
+for name in xclip pbcopy; do printf '#!/bin/sh\ncat > "%s/clipboard"\n' "$PWD" > "fakes/$name"; done
+printf '#!/bin/sh\necho "three more words" >> "$1"\n' > fakes/add-words
+printf '#!/bin/sh\ngrep -v "three more" "$1" > "$1.new" && mv "$1.new" "$1"\n' > fakes/trim
+chmod +x fakes/*
+unset VISUAL WAYLAND_DISPLAY
+export PATH="$PWD/fakes:$PATH" DISPLAY=:99 TMPDIR="$PWD/temp"
+
 cat > week.mbox <<'END'
 From ann@example.org Mon Jan  4 09:00:00 2027
 Subject: [Events] Bake sale
 
 Home-made cakes from $2.50
+
+From bob@example.org Tue Jan  5 09:00:00 2027
+Subject: Lost pets: Tabby
+Content-Type: multipart/mixed; boundary=part
+
+--part
+Content-Type: text/plain
+
+Call 555-0142
+--part
+Content-Type: image/png; name=tabby.png
+Content-Transfer-Encoding: base64
+
+iVBORw0KGgo=
+--part--
+END
+
+cat > expected <<'END'
+=== Events ===
+
+--- Bake sale ---
+
+Home-made cakes from $2.50
+
+=== Lost pets ===
+
+--- Tabby ---
+
+Call 555-0142
 END
 
 expect_exit 0 "$PROGRAM" list week.mbox
 expect_text out '4 words  [Events] Bake sale'
+sed 's/^?/5/' out > scores
+
+expect_exit 1 env EDITOR=add-words "$PROGRAM" pack week.mbox --scores scores --budget 7
+expect_text err '2 words over budget (9 of 7)'
+[ ! -e clipboard ] || { echo "a draft that's over budget was copied"; exit 1; }
+
+expect_exit 0 env EDITOR=trim "$PROGRAM" resume --budget 7 temp/digest-*.txt
+expect_text out 'Copied to the clipboard: 6 of 7 words.'
+diff expected clipboard
 
 expect_exit 2 "$PROGRAM" list missing
 expect_text err 'no such file or folder'
