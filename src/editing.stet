@@ -11,6 +11,29 @@ pub type Reason = over_budget(words: Size) | emptied | no_clipboard | no_editor 
 pub type Edits = nothing | in_file(Path) | unsaved(Text)
 
 pub fn edit_and_copy(text: Str, budget: Size) -> Outcome {
+  // Only what she saved is copied, and never when it's over budget.
+  claim before user.any_copy(copied) {
+    draft.count_words(copied) <= budget
+      and last user.any_editor returned saved
+      and saved == :saved(copied)
+  }
+
+  // A draft that's over budget is reported with its true count.
+  claim if succeeds {
+    every user.any_editor returned saved {
+      if saved is :saved(edited) and draft.count_words(edited) > budget {
+        result is :not_copied(:over_budget(words), _) and words == draft.count_words(edited)
+      }
+    }
+  }
+
+  // Any other draft that has words goes to the clipboard, and the result says if it got there.
+  claim after user.any_editor returned :saved(edited) {
+    if 0 < draft.count_words(edited) <= budget { user.any_copy called }
+  }
+
+  claim if succeeds { (result is :copied(_)) == (user.any_copy returned true) }
+
   match user.any_editor(text, io.temp_folder(), ".txt") {
     :saved(edited) => copy_if_it_fits(edited, budget)
     :no_editor => :not_copied(:no_editor, :nothing)

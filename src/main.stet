@@ -1,6 +1,7 @@
 // The digest command: reads its arguments and files, and reports what happened.
 import cli
 import io
+import user
 import extra/mbox
 import ./draft
 import ./editing
@@ -51,6 +52,17 @@ fn main() -> u8 {
 }
 
 fn run(command: Command) {
+  // Whatever the command, the clipboard only gets a draft that's within the budget that she gave.
+  claim before user.any_copy(copied) {
+    match command {
+      :list(_) => false
+      :pack(_, options) => draft.count_words(copied) <= options.budget
+      :resume(_, options) => draft.count_words(copied) <= options.budget
+    }
+  }
+
+  claim never uses programs except [user.any_editor, user.any_copy]
+
   match command {
     :list(file) => Console.print(scores.blank_sheet(read_mailbox(file)).trim_end())
     :pack(file, options) => pack(file, options)

@@ -8,6 +8,21 @@ pub type NoSelection = nothing_to_pack | nothing_fits | crowded(workable_budget:
 
 // Returns the chosen candidates, in their order. They have to be sorted by section.
 pub fn choose(candidates: [Candidate], budget: Size) -> List<Candidate> {
+  claim if succeeds { result.sum(chosen => chosen.submission.words) <= budget }
+
+  // Nothing gets in that she didn't score, and no section that could fit is shut out.
+  claim if succeeds {
+    result.size > 0 and every chosen in result { candidates.has(chosen) }
+  }
+
+  claim if succeeds {
+    every candidate in candidates {
+      if candidate.submission.words <= budget {
+        any chosen in result { chosen.submission.section == candidate.submission.section }
+      }
+    }
+  }
+
   if candidates.is_empty() { fail NoSelection.nothing_to_pack }
   items = candidates.map(as_item)
   chosen = packing.pack(items, budget)
