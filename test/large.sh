@@ -1,0 +1,43 @@
+#!/bin/sh
+# Packs mailboxes that are far larger than a week's, whose best scores are known.
+set -eu
+
+mkdir fakes
+for name in xclip pbcopy; do printf '#!/bin/sh\ncat > /dev/null\n' > "fakes/$name"; done
+chmod +x fakes/*
+unset VISUAL WAYLAND_DISPLAY
+export PATH="$PWD/fakes:$PATH" DISPLAY=:99 TMPDIR="$PWD" EDITOR=true
+
+# Prints COUNT messages in SECTIONS sections, with from 1 to LONGEST words each.
+messages() {
+  awk -v count="$1" -v sections="$2" -v longest="$3" 'BEGIN {
+    for (i = 0; i < count; i++) {
+      printf "From a@example.org Mon Jan  4 09:00:00 2027\nSubject: [S%d] Item %d\n\n", i % sections, i
+      for (w = 0; w <= i % longest; w++) printf "well-known "
+      printf "\n\n"
+    }
+  }'
+}
+
+# Each item scores its word count, so a selection that fills the budget exactly is the best.
+expect_filled() {
+  "$PROGRAM" list mailbox | awk 'NR > 1 { print $3, $2 }' > scores
+  "$PROGRAM" pack mailbox --scores scores --budget "$1" > out
+  grep -qF "$1 of $1 words, with a score of $1." out || { tail -2 out; exit 1; }
+  grep -qF "Copied to the clipboard: $1 of $1 words." out || { tail -2 out; exit 1; }
+}
+
+# Many items, and one with a 40 MB attachment.
+{
+  messages 3000 13 400
+  printf 'From a@example.org Mon Jan  4 09:00:00 2027\nSubject: [S0] Film\n'
+  printf 'Content-Type: multipart/mixed; boundary=b\n\n--b\n\nSee the film\n--b\n'
+  printf 'Content-Type: video/mp4; name=film.mp4\nContent-Transfer-Encoding: base64\n\n'
+  head -c 40000000 /dev/zero | base64
+  printf -- '--b--\n'
+} > mailbox
+expect_filled 10000
+
+# Every item has a section of its own, so all of them are chosen.
+messages 200000 200000 1 > mailbox
+expect_filled 200000
