@@ -24,7 +24,7 @@ data Resume {
   budget: Budget,  // the most words that the digest may have
 }
 
-type Budget = Size where it > 0, "must be at least 1"
+type Budget = u32 where it >= 1
 
 Command is cli.Cli
 Pack is cli.Cli { budget as "-b --budget WORDS", scores as "-s --scores SHEET" }
