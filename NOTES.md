@@ -17,3 +17,22 @@
 5. A draft that's over budget never reaches my clipboard, and I'm told by how much it's over.
 6. What's copied is what I saved, and if it isn't copied, my edits aren't lost.
 7. No submission is passed over without my being told, and no score lands on the wrong item.
+
+## Other rules
+- Between selections with the same score, the one with fewer words wins. So an item that scores 0
+  only gets in to represent its section.
+- Sections are in the order of their first message, and a section's items in the mailbox's order.
+- Every item needs a score or `skip`. Otherwise there's no draft, and the missing lines are printed.
+- A skipped item isn't a submission, so a section whose items are all skipped needs no place.
+- A score's id comes from the item's section, title and text, so a sheet outlasts a new export. An
+  id that's no longer in the mailbox gets a warning.
+- A message is left out, with a warning, if it has no words, is marked as deleted, or repeats an
+  earlier one's section, title and text. A damaged one is kept, with a warning.
+- Mail with no plain-text version is read from its HTML. Attachments and attached messages are
+  ignored. Signatures and quoted text are part of the body.
+- Control characters and runs of blank lines are removed from bodies, and flowed lines are rejoined.
+- A body line that looks like a heading is indented by a space, so that it's still counted.
+- There's no draft if no item fits. A draft with no words, or from an editor that exits with an
+  error, isn't copied.
+- `resume` never changes the file that it's given. Edits that aren't copied go to a new file, or to
+  standard output if none can be written.
