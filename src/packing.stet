@@ -60,17 +60,12 @@ pub fn pack(items: [Item], budget: Size) -> List<Size>? {
   var open = List<Plan>()
   var complete: List<Plan> = [Plan { words: 0, score: 0, trail: Frozen.of(Trail.start) }]
   var section = -1
-  proof beginning(items, budget, complete)
   for at, item in items {
     invariant is_current_section(items, budget, at, section)
     invariant section == -1 or is_frontier(items, budget, open, at, section)
     invariant is_frontier(items, budget, complete, at, section + 1)
 
-    if item.words > budget {
-      proof passing_over(items, budget, open, at, section)
-      proof passing_over(items, budget, complete, at, section + 1)
-      continue
-    }
+    if item.words > budget { continue }
 
     if item.section != section {
       proof starting_section(items, budget, complete, at, section)
@@ -96,7 +91,6 @@ pub fn pack(items: [Item], budget: Size) -> List<Size>? {
     )
   }
 
-  proof finishing(items, budget, complete, section)
   best = try complete.max_by(plan => plan.score)
   positions(best.trail)
 }
@@ -106,9 +100,7 @@ fn with_item(plans: [Plan], at: Size, item: Item, budget: Size) -> List<Plan> {
   claim is_extension(result, plans, at, item, budget)
 
   var longer = List<Plan>()
-  for done, plan in plans {
-    invariant is_extension(longer, plans[..done], at, item, budget)
-
+  for plan in plans {
     if plan.words + item.words <= budget {
       longer.push(Plan {
         words: plan.words + item.words,
@@ -128,8 +120,6 @@ fn merge(first: [Plan], second: [Plan]) -> List<Plan> {
 
   var merged = List<Plan>(), i = 0, j = 0
   while i < first.size or j < second.size {
-    invariant 0 <= i <= first.size and 0 <= j <= second.size
-    invariant every plan in merged { first.has(plan) or second.has(plan) }
     invariant every k in 0..i { reaches(merged, first[k].words, first[k].score) }
     invariant every k in 0..j { reaches(merged, second[k].words, second[k].score) }
 

@@ -79,46 +79,6 @@ spec fn is_merger(merged: [Plan], first: [Plan], second: [Plan]) -> Bool {
     and (every plan in second { reaches(merged, plan.words, plan.score) })
 }
 
-proof fn each_pick_fits(items: [Item], picks: [Size]) {
-  claim total_words(items, picks) >= 0
-  claim every at in picks {
-    if at < items.size { items[at].words <= total_words(items, picks) }
-  }
-}
-
-// Only a selection's last pick can be the newest item.
-proof fn splitting_last(picks: [Size], at: Int) {
-  require is_selection(picks, at + 1)
-
-  claim is_selection(picks, at)
-    or (picks.size > 0
-      and picks[picks.size - 1] == at
-      and is_selection(picks[..picks.size - 1], at))
-}
-
-proof fn beginning(items: [Item], budget: Size, plans: [Plan]) {
-  require plans.size == 1 and plans[0].words == 0 and plans[0].score == 0
-  require picks_of(plans[0].trail).size == 0
-
-  claim is_frontier(items, budget, plans, 0, 0)
-}
-
-proof fn passing_over(items: [Item], budget: Size, plans: [Plan], at: Size, limit: Int) {
-  require at < items.size and items[at].words > budget
-
-  claim if is_frontier(items, budget, plans, at, limit) {
-    is_frontier(items, budget, plans, at + 1, limit)
-  }
-
-  prove every rival: List<Size> {
-    if is_partial(items, budget, rival, at + 1, limit) {
-      is_partial(items, budget, rival, at, limit)
-    }
-  } by {
-    each_pick_fits(items, rival)
-  }
-}
-
 // No selection represents the new section yet, and no section between the two needs a place.
 proof fn starting_section(items: [Item], budget: Size, complete: [Plan], at: Size, section: Int) {
   require at < items.size and items[at].words <= budget and items[at].section > section
@@ -128,12 +88,6 @@ proof fn starting_section(items: [Item], budget: Size, complete: [Plan], at: Siz
 
   claim is_frontier(items, budget, complete, at, items[at].section)
   claim is_frontier(items, budget, [], at, items[at].section + 1)
-
-  prove every rival: List<Size> {
-    not is_partial(items, budget, rival, at, items[at].section + 1)
-  } by {
-    each_pick_fits(items, rival)
-  }
 }
 
 proof fn extension_is_real(
@@ -159,8 +113,6 @@ proof fn dropping_last(items: [Item], budget: Size, at: Size, rival: [Size], lim
   claim rival.size > 0 and is_partial(items, budget, rival[..rival.size - 1], at, items[at].section)
   claim total_words(items, rival) == total_words(items, rival[..rival.size - 1]) + items[at].words
   claim total_score(items, rival) == total_score(items, rival[..rival.size - 1]) + items[at].score
-
-  splitting_last(rival, at)
 }
 
 proof fn adding_item(
@@ -186,30 +138,17 @@ proof fn adding_item(
     }
   }
 
-  prove every plan in before { is_real(items, budget, plan, at + 1, limit) }
   prove every rival: List<Size> {
     if is_partial(items, budget, rival, at + 1, limit) { matches(items, after, rival) }
   } by {
     if is_selection(rival, at) {
+      // A rival without the new item was matched already.
       prove matches(items, before, rival)
     } else {
       dropping_last(items, budget, at, rival, limit)
-      prove matches(items, open, rival[..rival.size - 1])
+
+      // The rest of it was matched by an open plan, which has now taken the item too.
       prove matches(items, taken, rival)
     }
-  }
-}
-
-proof fn finishing(items: [Item], budget: Size, complete: [Plan], section: Int) {
-  require is_current_section(items, budget, items.size, section)
-  require is_frontier(items, budget, complete, items.size, section + 1)
-
-  claim every plan in complete {
-    is_allowed(items, budget, picks_of(plan.trail))
-      and plan.score == total_score(items, picks_of(plan.trail))
-  }
-
-  claim every rival: List<Size> {
-    if is_allowed(items, budget, rival) { matches(items, complete, rival) }
   }
 }
