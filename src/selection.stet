@@ -1,4 +1,6 @@
 // Packs the scored submissions, and describes the result.
+part proofs/selection
+
 import unicode
 import ./packing { Item }
 import ./scores { Candidate }
@@ -6,8 +8,31 @@ import ./scores { Candidate }
 // `workable_budget` is the next larger budget that has room for every section.
 pub type NoSelection = nothing_to_pack | nothing_fits | crowded(workable_budget: Size)
 
+// The claims read the candidates themselves, and not the items that are made from them for the
+// search. A selection is a list of positions, whose ascending order rules out repeats.
+pub spec fn picked(candidates: [Candidate], picks: [Size]) -> [Candidate] {
+  picks.filter(at => at < candidates.size).map(at => candidates[at])
+}
+
+pub spec fn score_of(chosen: [Candidate]) -> Int { chosen.sum(one => Int(one.score)) }
+
+pub spec fn is_allowed(candidates: [Candidate], budget: Int, picks: [Size]) -> Bool {
+  chosen = picked(candidates, picks)
+  packing.is_selection(picks, candidates.size)
+    and chosen.sum(one => one.submission.words) <= budget
+    and every candidate in candidates {
+      if candidate.submission.words <= budget {
+        any one in chosen { one.submission.section == candidate.submission.section }
+      }
+    }
+}
+
 // Returns the chosen candidates, in their order. They have to be sorted by section.
 pub fn choose(candidates: [Candidate], budget: Size) -> List<Candidate> {
+  require every at in 1..candidates.size {
+    candidates[at - 1].submission.section <= candidates[at].submission.section
+  }
+
   claim if succeeds { result.sum(chosen => chosen.submission.words) <= budget }
 
   // Nothing gets in that she didn't score, and no section that could fit is shut out.
@@ -23,8 +48,35 @@ pub fn choose(candidates: [Candidate], budget: Size) -> List<Candidate> {
     }
   }
 
+  // No candidate is taken twice, or out of order.
+  claim if succeeds {
+    any picks: List<Size> {
+      is_allowed(candidates, budget, picks) and result == picked(candidates, picks)
+    }
+  }
+
+  // If any selection keeps the rules and isn't empty, there's a result, and it scores as high.
+  claim every rival: List<Size> {
+    if is_allowed(candidates, budget, rival) and rival.size > 0 {
+      succeeds and score_of(result) >= score_of(picked(candidates, rival))
+    }
+  }
+
+  // The reason that's given for having no selection is the true one.
+  claim (fails :nothing_to_pack) == candidates.is_empty()
+  claim (fails :nothing_fits)
+    == (candidates.size > 0 and every one in candidates { one.submission.words > budget })
+
   if candidates.is_empty() { fail NoSelection.nothing_to_pack }
   items = candidates.map(as_item)
+  prove every picks: List<Size> {
+    if packing.is_selection(picks, candidates.size) {
+      is_judged_alike(candidates, items, budget, picks)
+    }
+  } by {
+    items_stand_in(candidates, items, budget, picks)
+  }
+
   chosen = packing.pack(items, budget)
     else fail NoSelection.crowded(packing.next_workable_budget(items, budget))
   if chosen.is_empty() { fail NoSelection.nothing_fits }

@@ -1,0 +1,29 @@
+// Why what's proved of the search's items is also true of the candidates that they stand for.
+part of selection
+
+spec fn is_judged_alike(
+  candidates: [Candidate],
+  items: [Item],
+  budget: Int,
+  picks: [Size],
+) -> Bool {
+  is_allowed(candidates, budget, picks) == packing.is_allowed(items, budget, picks)
+    and score_of(picked(candidates, picks)) == packing.total_score(items, picks)
+}
+
+proof fn items_stand_in(candidates: [Candidate], items: [Item], budget: Size, picks: [Size]) {
+  require items.size == candidates.size and packing.is_selection(picks, candidates.size)
+  require every at, item in items {
+    item.section == candidates[at].submission.section
+      and item.words == candidates[at].submission.words
+      and item.score == candidates[at].score
+  }
+
+  claim is_judged_alike(candidates, items, budget, picks)
+
+  // Each total is the same, since each of its terms is.
+  chosen = picked(candidates, picks)
+  prove chosen.size == picks.size and every k, at in picks { chosen[k] == candidates[at] }
+  prove chosen.sum(one => one.submission.words) == packing.total_words(items, picks)
+  prove score_of(chosen) == packing.total_score(items, picks)
+}
