@@ -34,5 +34,8 @@
 - A body line that looks like a heading is indented by a space, so that it's still counted.
 - There's no draft if no item fits. A draft with no words, or from an editor that exits with an
   error, isn't copied.
-- `resume` never changes the file that it's given. Edits that aren't copied go to a new file, or to
-  standard output if none can be written.
+- A draft has to be saved as UTF-8. One that isn't, or that has a NUL as UTF-16 does, isn't copied,
+  and is kept as it was saved.
+- The draft is edited in a new file, `digest-….txt` in the temporary folder, so `resume` never
+  changes the file that it's given. The new file is only removed if it was copied, is blank, or is
+  unchanged after the editor failed. So it's still there if the command is killed.

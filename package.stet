@@ -5,4 +5,4 @@ limits src/main.stet
   may read args
   may edit $TMPDIR, /tmp
   may run anything  // the editor is whatever VISUAL or EDITOR names
-  only src/editing may use programs
+  only src/editing, src/editor may use programs

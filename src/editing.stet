@@ -3,58 +3,84 @@ import codec
 import io
 import user
 import ./draft
+import ./editor
 
-pub type Outcome = copied(words: Size) | not_copied(Reason, Edits)
-pub type Reason = over_budget(words: Size) | emptied | no_clipboard | no_editor | editor_failed
+// `kept` is the file that still holds her work.
+pub type Outcome = copied(words: Size) | not_copied(Reason, kept: Path?)
 
-// Where the user's work is when it wasn't copied. `unsaved` means that no file could be written.
-pub type Edits = nothing | in_file(Path) | unsaved(Text)
+pub type Reason =
+  | over_budget(words: Size)
+  | emptied
+  | not_utf8
+  | no_clipboard
+  | no_editor
+  | editor_failed
 
-pub fn edit_and_copy(text: Str, budget: Size) -> Outcome {
-  // Only what she saved is copied, and never when it's over budget.
+// UTF-16 can pass for UTF-8, but then it has NULs, which no draft has.
+pub spec fn is_text(saved: [u8]) -> Bool { is_utf8(saved) and not saved.has(0) }
+
+// The draft is in one file from start to end, so her edits outlast a failure or a kill.
+pub fn edit_and_copy(text: [u8], budget: Size) -> Outcome {
+  // The only text that's copied is what her file held when the editor had exited normally, byte for
+  // byte, and never when it's over budget.
   claim before user.any_copy(copied) {
     draft.count_words(copied) <= budget
-      and last user.any_editor returned saved
-      and saved == :saved(copied)
+      and is_text(copied)
+      and last editor.run(_, edited) returned true
+      and last io.read(file, _) returned saved
+      and file == edited
+      and saved == copied.bytes
   }
+
+  claim before io.read(_, _) { editor.run returned _ }
+  claim after editor.run returned _ { io.read called }
+  claim editor.run.calls.size <= 1 and io.read.calls.size <= 1
 
   // A draft that's over budget is reported with its true count.
   claim if succeeds {
-    every user.any_editor returned saved {
-      if saved is :saved(edited) and draft.count_words(edited) > budget {
+    editor.run returned false or every io.read returned saved {
+      if saved.utf8() is some(edited) and is_text(saved) and draft.count_words(edited) > budget {
         result is :not_copied(:over_budget(words), _) and words == draft.count_words(edited)
       }
     }
   }
 
   // Any other draft that has words goes to the clipboard, and the result says if it got there.
-  claim after user.any_editor returned :saved(edited) {
-    if 0 < draft.count_words(edited) <= budget { user.any_copy called }
+  claim editor.run returned false or after io.read returned saved {
+    if saved.utf8() is some(edited) and is_text(saved) and 0 < draft.count_words(edited) <= budget {
+      user.any_copy called
+    }
   }
 
   claim if succeeds { (result is :copied(_)) == (user.any_copy returned true) }
 
-  match user.any_editor(text, io.temp_folder(), ".txt") {
-    :saved(edited) => copy_if_it_fits(edited, budget)
-    :no_editor => :not_copied(:no_editor, :nothing)
-    :failed(_) => :not_copied(:editor_failed, :nothing)
-    :draft_left(file, _) => :not_copied(:editor_failed, :in_file(file))
+  command = editor.command() else return :not_copied(:no_editor, none)
+  file: Path = "{io.temp_folder()}/digest-{codec.hex(Random.bytes(8))}.txt"
+  io.save_private(file, text)
+  has_exited_normally = editor.run(command, file)
+  saved = io.read(file)
+  outcome = if has_exited_normally {
+    copy_if_it_fits(saved, budget, file)
+  } else {
+    :not_copied(:editor_failed, if saved == text { none } else { file })
   }
+
+  // A file that can't be removed does no harm in the temporary folder.
+  if outcome is not :not_copied(_, some(_)) {
+    io.remove(file, durable: false) catch _ {}
+  }
+
+  outcome
 }
 
-fn copy_if_it_fits(edited: Str, budget: Size) -> Outcome {
+fn copy_if_it_fits(saved: [u8], budget: Size, file: Path) -> Outcome {
+  edited = saved.utf8() else return :not_copied(:not_utf8, file)
+  if edited.has(0) { return :not_copied(:not_utf8, file) }
   words = draft.count_words(edited)
   if words == 0 {
-    return :not_copied(:emptied, if edited.is_blank() { :nothing } else { keep(edited) })
+    return :not_copied(:emptied, if edited.is_blank() { none } else { file })
   }
 
-  if words > budget { return :not_copied(:over_budget(words), keep(edited)) }
-  if user.any_copy(edited) { :copied(words) } else { :not_copied(:no_clipboard, keep(edited)) }
-}
-
-// The file that the editor worked on is gone by now.
-fn keep(edited: Str) -> Edits {
-  file: Path = "{io.temp_folder()}/digest-{codec.hex(Random.bytes(8))}.txt"
-  io.save_private(file, edited) catch _ { return :unsaved(edited) }
-  :in_file(file)
+  if words > budget { return :not_copied(:over_budget(words), file) }
+  if user.any_copy(edited) { :copied(words) } else { :not_copied(:no_clipboard, file) }
 }

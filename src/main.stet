@@ -5,6 +5,7 @@ import user
 import extra/mbox
 import ./draft
 import ./editing
+import ./editor
 import ./mailbox { Mailbox }
 import ./scores { Candidate }
 import ./selection
@@ -61,12 +62,12 @@ fn run(command: Command) {
     }
   }
 
-  claim never uses programs except [user.any_editor, user.any_copy]
+  claim never uses programs except [editor.run, user.any_copy]
 
   match command {
     :list(file) => Console.print(scores.blank_sheet(read_mailbox(file)).trim_end())
     :pack(file, options) => pack(file, options)
-    :resume(file, options) => finish(read_text(file), options.budget)
+    :resume(file, options) => finish(read_draft(file), options.budget)
   }
 }
 
@@ -85,17 +86,15 @@ fn pack(file: cli.File, options: Pack) {
   finish(draft.compose(box.section_names, chosen.map(one => one.submission)), options.budget)
 }
 
-fn finish(text: Str, budget: Budget) {
+fn finish(text: [u8], budget: Budget) {
   outcome = editing.edit_and_copy(text, budget) catch e {
     fail Failure.not_copied("not copied: the draft's temporary file couldn't be used: {e}")
   }
 
   match outcome {
     :copied(words) => Console.print("Copied to the clipboard: {words} of {budget} words.")
-    :not_copied(reason, edits) => {
-      if edits is :unsaved(edited) { Console.print(edited) }
-      fail Failure.not_copied("not copied: {explain(reason, budget)}{way_back(edits, budget)}")
-    }
+    :not_copied(reason, kept) =>
+      fail Failure.not_copied("not copied: {explain(reason, budget)}{way_back(kept, budget)}")
   }
 }
 
@@ -104,18 +103,16 @@ fn explain(reason: editing.Reason, budget: Budget) -> Text {
     :over_budget(words) =>
       "the draft is {(words - budget).with_noun("word", "words")} over budget ({words} of {budget})"
     :emptied => "the draft has no words"
+    :not_utf8 => "the draft has to be saved as UTF-8"
     :no_clipboard => "the clipboard isn't available. On Linux it needs wl-copy, xclip or xsel"
     :no_editor => "set VISUAL or EDITOR to your editor's command"
     :editor_failed => "the editor didn't exit normally"
   }
 }
 
-fn way_back(edits: editing.Edits, budget: Budget) -> Text {
-  match edits {
-    :nothing => ""
-    :in_file(file) => "\nYour edits are kept. To carry on: digest resume --budget {budget} {file}"
-    :unsaved(_) => "\nYour edits couldn't be kept in a file, so they're printed above."
-  }
+fn way_back(kept: Path?, budget: Budget) -> Text {
+  file = kept else return ""
+  "\nYour edits are kept. To carry on: digest resume --budget {budget} {file}"
 }
 
 fn read_mailbox(file: cli.File) -> Mailbox {
@@ -134,7 +131,7 @@ fn read_mailbox(file: cli.File) -> Mailbox {
 }
 
 fn read_scores(file: cli.File, box: Mailbox) -> List<Candidate> {
-  sheet = read_text(file)
+  sheet = io.read_text(file.path()) catch e { fail Failure.bad_input("{e}") }
   scored = scores.apply(sheet, box) catch e { fail Failure.bad_input("{file.text()}: {e}") }
   for id in scored.unknown_ids {
     tell("{file.text()}: {id} isn't in the mailbox, so it's ignored")
@@ -143,8 +140,9 @@ fn read_scores(file: cli.File, box: Mailbox) -> List<Candidate> {
   scored.candidates
 }
 
-fn read_text(file: cli.File) -> Text {
-  io.read_text(file.path()) catch e { fail Failure.bad_input("{e}") }
+// It may be in any encoding, since she may have come back to save it as UTF-8.
+fn read_draft(file: cli.File) -> List<u8> {
+  io.read(file.path()) catch e { fail Failure.bad_input("{e}") }
 }
 
 fn tell(message: Str) { io.print_error("digest: {message}") }

@@ -2,8 +2,8 @@
 import io
 import tasks
 import server/scenarios {
-  CommandResult, read_file, run_command, remove_file, set_disk_fault, start_command, wait,
-  write_file,
+  CommandResult, main_host, read_file, read_file_bytes, run_command, remove_file, set_disk_fault,
+  start_command, wait, write_file,
 }
 import ./samples { mail }
 
@@ -47,6 +47,7 @@ fn desktop(program: Str) -> u8 {
   {
     if program.ends_with("sh") { return play_editor() }
     if io.exists("clipboard-fails") { return 1 }
+    if io.exists("clipboard-is-slow") { _ = tasks.sleep(5s) }
     io.save("clipboard", io.read_stdin())
   } catch e {
     panic("the desktop couldn't use its files: {e}")
@@ -56,7 +57,7 @@ fn desktop(program: Str) -> u8 {
 }
 
 fn play_editor() -> u8 {
-  file = Env.get("APP_FILE") else panic("std/user names the draft in this variable")
+  file = Env.get("APP_FILE") else panic("the editor's shell gets the draft in this variable")
   if io.exists("typed") { io.save("{file}", io.read("typed")) }
   _ = tasks.sleep(2s)
   if io.exists("editor-fails") { 1 } else { 0 }
@@ -71,6 +72,17 @@ fn with_tool(editor: Str = "EDITOR=ed", scene: fn()) {
     other_programs: desktop,
     scene,
   )
+}
+
+// Returns what each draft in the temporary folder holds.
+fn drafts_left() -> List<List<u8>> {
+  main_host().edit_disk(disk => {
+    disk.files.filter_map((path, contents) => if path.contains("temp/digest-") {
+      copy contents
+    } else {
+      none
+    })
+  })
 }
 
 test "list prints a score sheet" with scenarios {
@@ -255,17 +267,66 @@ test "resume opens the file that it's given, and holds it to the budget" with sc
   })
 }
 
-test "edits that can't be kept in a file are printed" with scenarios {
+test "a draft that isn't saved as UTF-8 is refused, and kept byte for byte" with scenarios {
+  latin_1 = concat(["caf", [0xe9], " one"])
+  utf_16: List<u8> = [0xff, 0xfe, 'o', 0, 'n', 0, 0xe9, 0]
+  utf_16_without_mark: List<u8> = ['o', 0, 'n', 0, 'e', 0]
+  typed = each(latin_1, utf_16, utf_16_without_mark)
   with_tool(() => {
-    write_file("kept", "one two")
+    write_file("typed", typed)
+    ran = run_command(pack_eight)
+    expect ran.exit_code == 1 and read_file("clipboard") is none
+    expect ran.stderr.lines()[0] == "digest: not copied: the draft has to be saved as UTF-8"
+    kept = ran.stderr.words().last() else panic("it says where the draft is")
+    expect read_file_bytes(kept) == typed
+
+    write_file("typed", "café one")
+    expect run_command("resume {kept} -b 8").exit_code == 0
+    expect read_file("clipboard") == "café one" and read_file_bytes(kept) == typed
+  })
+}
+
+test "the mark that stands for damaged text in a message can be copied" with scenarios {
+  with_tool(() => {
+    write_file("kept", "caf\u{fffd} one")
+    expect run_command("resume kept -b 2").exit_code == 0
+    expect read_file("clipboard") == "caf\u{fffd} one"
+  })
+}
+
+test "edits are kept even if the disk fills while the editor is open" with scenarios {
+  with_tool(() => {
+    write_file("kept", "one")
+    write_file("typed", "one two")
     process = start_command("resume kept -b 1")
     wait(1s)  // The editor is open now.
-    set_disk_fault(:full)
+    set_disk_fault(:full, optional: true)
     expect process.wait_for_exit(1m) == 1
-    expect process.stdout() == "one two\n"
-    expect process.stderr()
-      == "digest: not copied: the draft is 1 word over budget (2 of 1)\n"
-        + "Your edits couldn't be kept in a file, so they're printed above.\n"
+    expect process.stderr().lines()[0]
+      == "digest: not copied: the draft is 1 word over budget (2 of 1)"
+    expect read_file(process.stderr().words().last() else panic("it names a file")) == "one two"
+  })
+}
+
+test "edits outlast a command that's stopped while it copies them" with scenarios {
+  with_tool(() => {
+    write_file("typed", "My edits")
+    write_file("clipboard-is-slow", "")
+    process = start_command(pack_eight)
+    wait(3s)  // The editor has exited now.
+    process.signal(each(:int, :kill))
+    expect process.wait_for_exit(1m) is some(code) and code != 0
+    expect drafts_left() == [copy "My edits".bytes]
+  })
+}
+
+test "Ctrl-C in the editor doesn't end the command" with scenarios {
+  with_tool(() => {
+    process = start_command(pack_eight)
+    wait(1s)  // The editor is open now.
+    process.signal(each(:int, :quit))
+    expect process.wait_for_exit(1m) == 0
+    expect read_file("clipboard") == first_draft and drafts_left().is_empty()
   })
 }
 

@@ -23,6 +23,7 @@ mkdir fakes temp
 for name in xclip pbcopy; do printf '#!/bin/sh\ncat > "%s/clipboard"\n' "$PWD" > "fakes/$name"; done
 printf '#!/bin/sh\necho "three more words" >> "$1"\n' > fakes/add-words
 printf '#!/bin/sh\ngrep -v "three more" "$1" > "$1.new" && mv "$1.new" "$1"\n' > fakes/trim
+printf '#!/bin/sh\nprintf "caf\\351 one" > "$1"\n' > fakes/save-latin-1
 chmod +x fakes/*
 unset VISUAL WAYLAND_DISPLAY
 export PATH="$PWD/fakes:$PATH" DISPLAY=:99 TMPDIR="$PWD/temp"
@@ -74,6 +75,19 @@ expect_text err '2 words over budget (9 of 7)'
 expect_exit 0 env EDITOR=trim "$PROGRAM" resume --budget 7 temp/digest-*.txt
 expect_text out 'Copied to the clipboard: 6 of 7 words.'
 diff expected clipboard
+
+# VISUAL comes before EDITOR, and may have arguments or be several commands.
+for visual in 'sed -i.old s/Call/Ring/' 'LC_ALL=C sed -i.old s/Call/Ring/' 'true; sed -i.old s/Call/Ring/'; do
+  rm clipboard
+  expect_exit 0 env VISUAL="$visual" EDITOR=false "$PROGRAM" resume --budget 7 expected
+  expect_text clipboard 'Ring 555-0142'
+done
+
+rm clipboard temp/*
+expect_exit 1 env EDITOR=save-latin-1 "$PROGRAM" resume --budget 7 expected
+expect_text err 'has to be saved as UTF-8'
+[ ! -e clipboard ] || { echo "a draft in Latin-1 was copied"; exit 1; }
+printf 'caf\351 one' | cmp - temp/digest-*.txt
 
 expect_exit 2 "$PROGRAM" list missing
 expect_text err 'no such file or folder'

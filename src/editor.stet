@@ -1,0 +1,39 @@
+// Runs the user's editor on a file.
+//
+// std's `user.any_editor` doesn't fit here. It replaces any bytes that aren't UTF-8 and then
+// removes the file, so a draft that's saved in another encoding could be neither noticed nor kept.
+import exec
+import sockets
+
+// A command with one of these may be more than a program and its arguments.
+const shell_syntax = ascii_set("=;&|(\n")
+
+// Returns the command in VISUAL, or else the one in EDITOR.
+pub fn command() -> Setting? {
+  if Env.get("VISUAL") is some(visual) and not visual.is_blank() { return visual }
+  editor = try Env.get("EDITOR")
+  if editor.is_blank() { none } else { editor }
+}
+
+// Waits for the editor, and returns whether it exited normally. As in git, the command is run by
+// `sh`, so it may have arguments.
+pub fn run(editor: Setting, file: Path) -> Bool {
+  options = exec.Start {
+    input: :inherit,
+    output: :inherit,
+    error: :inherit,
+    group: :inherit,
+    env: [exec.Variable { name: "APP_FILE", value: exec.path_argument(file) }],
+    parent_death_signal: :hup,  // If this program is killed, the editor can still rescue her work.
+  }
+
+  // Ctrl-C is for the editor, so it mustn't end this program, or a shell that waits between them.
+  is_simple = editor.find_in(shell_syntax) is none
+  line = "{if is_simple { "exec" } else { "trap : INT QUIT;" }} {editor} \"$APP_FILE\""
+  shell = exec.any_program("sh", ["-c", line])
+  ran = sockets.ignore_signals([:int, :quit], () => exec.run(shell, options)) catch _ {
+    return false
+  }
+
+  ran.status == :exited(0)
+}
