@@ -54,6 +54,32 @@ pub fn edit_and_copy(text: [u8], budget: Size) -> Outcome {
 
   claim if succeeds { (result is :copied(_)) == (user.any_copy returned true) }
 
+  // The editor opens the text that was given, and nothing writes over it afterward.
+  claim before editor.run(_, edited) {
+    last io.save_private(file, written) returned _ and file == edited and written == text
+  }
+
+  claim before io.save_private(_, _) { not editor.run called }
+  claim never uses files except [files.read, io.save_private, io.remove, editor.run, user.any_copy]
+
+  // Her file is only removed once it's on the clipboard, or if it has no work of hers in it.
+  claim before io.remove(removed, _) {
+    last io.read(file, _) returned saved
+      and file == removed
+      and (user.any_copy returned true
+        or saved == text
+        or saved.utf8() is some(edited) and edited.is_blank())
+  }
+
+  // Otherwise the result names it.
+  claim if succeeds {
+    io.remove called or every editor.run(_, file) returned _ {
+      result is :not_copied(_, some(kept)) and kept == file
+    }
+  }
+
+  claim if succeeds and result is :not_copied(_, some(_)) { io.remove never called }
+
   command = editor.command() else return :not_copied(:no_editor, none)
   file: Path = "{io.temp_folder()}/digest-{codec.hex(Random.bytes(8))}.txt"
   io.save_private(file, text)

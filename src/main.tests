@@ -44,21 +44,29 @@ const first_draft = """
 // Plays the editor and the clipboard. The editor saves what's in the file "typed", if there is one.
 // Each of them fails if there's a file that says so.
 fn desktop(program: Str) -> u8 {
-  {
-    if program.ends_with("sh") { return play_editor() }
-    if io.exists("clipboard-fails") { return 1 }
-    if io.exists("clipboard-is-slow") { _ = tasks.sleep(5s) }
-    io.save("clipboard", io.read_stdin())
-  } catch e {
-    panic("the desktop couldn't use its files: {e}")
-  }
+  play(program) catch e { panic("the desktop couldn't use its files: {e}") }
+}
 
+// For a simulation, in which the disk may fail them too.
+fn unreliable_desktop(program: Str) -> u8 {
+  play(program) catch _ { 1 }
+}
+
+fn play(program: Str) -> u8 {
+  if program.ends_with("sh") { return play_editor() }
+  if io.exists("clipboard-fails") { return 1 }
+  if io.exists("clipboard-is-slow") { _ = tasks.sleep(5s) }
+  io.save("clipboard", io.read_stdin())
   0
 }
 
 fn play_editor() -> u8 {
   file = Env.get("APP_FILE") else panic("the editor's shell gets the draft in this variable")
-  if io.exists("typed") { io.save("{file}", io.read("typed")) }
+  if io.exists("typed") {
+    io.save("{file}", io.read("typed"))
+    io.save("has-saved", "")
+  }
+
   _ = tasks.sleep(2s)
   if io.exists("editor-fails") { 1 } else { 0 }
 }
@@ -327,6 +335,81 @@ test "Ctrl-C in the editor doesn't end the command" with scenarios {
     process.signal(each(:int, :quit))
     expect process.wait_for_exit(1m) == 0
     expect read_file("clipboard") == first_draft and drafts_left().is_empty()
+  })
+}
+
+// What she might leave in the file. `latin_1` stands for a byte that isn't UTF-8.
+table Typed  | text: Str             | words: Size {
+  word       | "well-known "         | 1
+  number     | "1,200.50\n"          | 1
+  bullet     | " - \n"               | 0
+  heading    | "\n--- A title ---\n" | 0
+  blank_line | " \r\n"               | 0
+  latin_1    | ""                    | 0
+  nul        | "\u{0}"               | 0
+}
+
+type Typing = List<Typed> where it.size <= 6
+type Trouble = no_trouble | editor_fails | clipboard_fails
+
+test "whatever she saves is either copied or kept, exactly" (typing: Typing, trouble: Trouble)
+    with scenarios {
+  var typed = List<u8>()
+  for piece in typing {
+    if piece is :latin_1 { typed.push(0xe9) } else { typed.extend(piece.text) }
+  }
+
+  is_fit_to_copy =
+    1 <= typing.sum(piece => piece.words) <= 2 and not typing.any(piece => piece is :latin_1 | :nul)
+
+  with_tool(() => {
+    write_file("kept", "Before")
+    write_file("typed", typed)
+    write_file(trouble.name.replace("_", "-"), "")
+    ran = run_command("resume kept -b 2")
+    expect read_file("kept") == "Before"
+    if is_fit_to_copy and trouble is :no_trouble {
+      expect ran.exit_code == 0 and read_file_bytes("clipboard") == typed
+      expect drafts_left().is_empty()
+      return
+    }
+
+    expect ran.exit_code == 1 and read_file_bytes("clipboard") is none
+    if typing.all(piece => piece is :blank_line) and trouble is not :editor_fails {
+      expect ran.stderr == "digest: not copied: the draft has no words\n"
+      expect drafts_left().is_empty()
+    } else {
+      expect read_file_bytes(ran.stderr.words().last() else panic("it names a file")) == typed
+    }
+  })
+}
+
+test "no crash or failing disk loses what she has saved" with scenarios {
+  (typed, fits) = each(("one two", true), ("one two three", false))
+  scenarios.run(
+    main,
+    autostart: false,
+    settings: ["EDITOR=ed", "DISPLAY=:0", "TMPDIR=temp"],
+    files: [("kept", "Before"), ("typed", typed), ("temp/other", "")],
+    other_programs: unreliable_desktop,
+    () => {
+      ran = simulate(() => run_command("resume kept -b 2"))
+      copied = read_file("clipboard")
+      expect copied is none or (fits and copied == typed)
+      if ran.exit_code == 0 { expect copied == typed }
+      if read_file("has-saved") is not none {
+        expect copied == typed or drafts_left().has(copy typed.bytes)
+      }
+    },
+  )
+}
+
+test "a temporary folder that can't be used is reported" with scenarios {
+  with_tool(() => {
+    set_disk_fault(:full)
+    ran = run_command(pack_eight)
+    expect ran.exit_code == 1 and read_file("clipboard") is none
+    expect ran.stderr.starts_with("digest: not copied: the draft's temporary file couldn't be used")
   })
 }
 
