@@ -26,8 +26,10 @@
 - A skipped item isn't a submission, so a section whose items are all skipped needs no place.
 - A score's id comes from the item's section, title and text, so a sheet outlasts a new export. An
   id that's no longer in the mailbox gets a warning.
-- A message is left out, with a warning, if it has no words, is marked as deleted, or repeats an
-  earlier one's section, title and text. A damaged one is kept, with a warning.
+- A message is left out, with a warning, if it has no words, is marked as deleted, repeats an
+  earlier one's section, title and text, or is the folder data that Dovecot and Alpine put first.
+- A damaged message is kept, with a warning. One whose Content-Length seems to take in another
+  message gets a warning too, and is read as one.
 - Mail with no plain-text version is read from its HTML. Attachments and attached messages are
   ignored. Signatures and quoted text are part of the body.
 - Control characters and runs of blank lines are removed from bodies, and flowed lines are rejoined.

@@ -30,10 +30,7 @@ pub fn read<E>(
 ) -> Mailbox {
   var reader = mbox.Reader.new(), collector = Collector {}
   reader.max_message_bytes = system.no_limit
-  while reader.next(source) is some(message) {
-    if not message.is_folder_data() { collector.add(message) }
-  }
-
+  while reader.next(source) is some(message) { collector.add(message) }
   collector.finish()
 }
 
@@ -47,6 +44,11 @@ type Collector {
 
 fn Collector.add(edit self, take message: mbox.Message) {
   @message_count += 1
+
+  // A sender can write the fields that these two look at, so neither is passed over in silence.
+  is_folder_data = @message_count == 1 and message.is_folder_data()
+  may_hide_another = has_run_over(message)
+
   flags = message.take_flags()
   (root, problems) = mime.parse(message.bytes, mime.Limits {})
   heading = subject.parse(root.headers.get_text("subject") else "")
@@ -54,6 +56,14 @@ fn Collector.add(edit self, take message: mbox.Message) {
   word_count = words.count(content.text)
   key = unicode.name_key(heading.section)
   digest = codec.hex(sha256.sha256("{key}\n{heading.title}\n{content.text}"))
+
+  if may_hide_another {
+    @warn(heading, "may have another message inside it, so check the mailbox")
+  }
+
+  if is_folder_data {
+    return @warn(heading, "is left out: it's the mail program's own data")
+  }
 
   if flags.standard.has(:deleted) { return @warn(heading, "is left out: it's marked as deleted") }
   if word_count == 0 { return @warn(heading, "is left out: it has no text") }
@@ -75,6 +85,17 @@ fn Collector.add(edit self, take message: mbox.Message) {
     body: content.text,
     words: word_count,
   })
+}
+
+// The reader trusts Content-Length, since mutt and Dovecot don't quote a body's From lines. But a
+// wrong one can take in the messages that follow.
+fn has_run_over(message: mbox.Message) -> Bool {
+  if mime.Headers.parse(message.bytes).get("content-length") is none { return false }
+  pieces = mbox.parse(concat(["From -\n\n", message.bytes])) catch _ {
+    panic("it begins with a separator")
+  }
+
+  pieces.size > 1
 }
 
 fn Collector.warn(edit self, heading: Subject, problem: Str) {

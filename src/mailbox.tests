@@ -33,6 +33,31 @@ test "every message that's left out or damaged gets a warning" {
   ]
 }
 
+test "only the first message can be the mail program's own data, and it gets a warning" {
+  field = "X-IMAP: 1 2\n"
+  box = mailbox_of([mail("Don't delete", "Data", field), mail("[Pets] Cat", "Lost", field)])
+  expect box.submissions.map(one => one.title) == ["Cat"]
+  expect box.warnings
+    == ["message 1 ([Other] Don't delete) is left out: it's the mail program's own data"]
+}
+
+// Returns a message as mutt stores it, with its length and no quoting.
+fn mail_with_length(text: Str) -> Text {
+  header = "Subject: [Ads] Sale\nContent-Type: multipart/mixed; boundary=b"
+  "From - Mon Jan  4 09:00:00 2027\n{header}\nContent-Length: {text.size}\n\n{text}\n"
+}
+
+test "a message whose length takes in the next one gets a warning" {
+  text = "--b\n\nFrom noon\n--b--\n"
+  next = mail("[Pets] Cat", "Lost")
+  expect mailbox_of([mail_with_length(text), next]).warnings.is_empty()
+
+  box = mailbox_of([mail_with_length("{text}\n{next.trim_suffix("\n")}")])
+  expect box.submissions.map(one => one.body) == ["From noon"]
+  expect box.warnings
+    == ["message 1 ([Ads] Sale) may have another message inside it, so check the mailbox"]
+}
+
 test "an id doesn't depend on the other mail, or on being read" {
   alone = mailbox_of([mail("[Events] Fair", "Come along")])
   later =
