@@ -18,7 +18,31 @@ pub data Submission { id: Text, section: Size, title: Text, body: Text, words: S
 pub data Mailbox {
   section_names: List<Text> = [],
   submissions: List<Submission> = [],
-  warnings: List<Text> = [],
+  warnings: List<Warning> = [],
+}
+
+// `message` is its place in the file, counting from 1.
+pub data Warning { message: Size, subject: Subject, problem: Problem }
+
+pub type Problem = left_out(Reason) | damaged | may_hide_another
+pub type Reason = folder_data | deleted | no_text | repeats(message: Size)
+
+pub Warning is Shown {
+  fn text(self) -> Text {
+    "message {@message} ([{@subject.section}] {@subject.title}) " + match @problem {
+      :left_out(:folder_data) => "is left out: it's the mail program's own data"
+      :left_out(:deleted) => "is left out: it's marked as deleted"
+      :left_out(:no_text) => "is left out: it has no text"
+      :left_out(:repeats(earlier)) => "is left out: it repeats message {earlier}"
+      :damaged => "is damaged, so check its text"
+      :may_hide_another => "may have another message inside it, so check the mailbox"
+    }
+  }
+}
+
+// The number of messages that are either submissions, or have a warning that they're left out.
+pub spec fn accounted_for(box: Mailbox) -> Int {
+  box.submissions.size + box.warnings.count(warning => warning.problem is :left_out(_))
 }
 
 const short_id_size = 8
@@ -28,6 +52,11 @@ const short_id_size = 8
 pub fn read<E>(
   source: fn() -> List<u8>? fails E | mbox.FormatError | mbox.TooLargeError,
 ) -> Mailbox {
+  // It reads to the end of the file, and passes over no message in silence.
+  claim if succeeds {
+    last mbox.Reader.next returned none and accounted_for(result) == mbox.Reader.next.calls.size - 1
+  }
+
   var reader = mbox.Reader.new(), collector = Collector {}
   reader.max_message_bytes = system.no_limit
   while reader.next(source) is some(message) { collector.add(message) }
@@ -41,8 +70,11 @@ type Collector {
   section_by_key: Map<Text, Size> = Map(),
   message_by_digest: Map<Text, Size> = Map(),
 }
+  claim accounted_for(@mailbox) == @message_count
 
 fn Collector.add(edit self, take message: mbox.Message) {
+  claim @message_count == old @message_count + 1
+
   @message_count += 1
 
   // A sender can write the fields that these two look at, so neither is passed over in silence.
@@ -57,28 +89,22 @@ fn Collector.add(edit self, take message: mbox.Message) {
   key = unicode.name_key(heading.section)
   digest = codec.hex(sha256.sha256("{key}\n{heading.title}\n{content.text}"))
 
-  if may_hide_another {
-    @warn(heading, "may have another message inside it, so check the mailbox")
-  }
-
-  if is_folder_data {
-    return @warn(heading, "is left out: it's the mail program's own data")
-  }
-
-  if flags.standard.has(:deleted) { return @warn(heading, "is left out: it's marked as deleted") }
-  if word_count == 0 { return @warn(heading, "is left out: it has no text") }
+  number = @message_count
+  edit box = @mailbox
+  if may_hide_another { box.warn(number, heading, :may_hide_another) }
+  if is_folder_data { return box.warn(number, heading, :left_out(:folder_data)) }
+  if flags.standard.has(:deleted) { return box.warn(number, heading, :left_out(:deleted)) }
+  if word_count == 0 { return box.warn(number, heading, :left_out(:no_text)) }
   if @message_by_digest.get(digest) is some(earlier) {
-    return @warn(heading, "is left out: it repeats message {earlier}")
+    return box.warn(number, heading, :left_out(:repeats(earlier)))
   }
 
-  if content.is_damaged or not problems.is_empty() {
-    @warn(heading, "is damaged, so check its text")
-  }
+  if content.is_damaged or not problems.is_empty() { box.warn(number, heading, :damaged) }
 
-  section = @section_by_key.get_or_insert(key, @mailbox.section_names.size)
-  if section == @mailbox.section_names.size { @mailbox.section_names.push(heading.section) }
-  @message_by_digest[digest] = @message_count
-  @mailbox.submissions.push(Submission {
+  section = @section_by_key.get_or_insert(key, box.section_names.size)
+  if section == box.section_names.size { box.section_names.push(heading.section) }
+  @message_by_digest[digest] = number
+  box.submissions.push(Submission {
     id: digest,
     section,
     title: heading.title,
@@ -98,12 +124,14 @@ fn has_run_over(message: mbox.Message) -> Bool {
   pieces.size > 1
 }
 
-fn Collector.warn(edit self, heading: Subject, problem: Str) {
-  @mailbox.warnings.push("message {@message_count} ([{heading.section}] {heading.title}) {problem}")
+fn Mailbox.warn(edit self, message: Size, heading: Subject, problem: Problem) {
+  @warnings.push(Warning { message, subject: heading, problem })
 }
 
 // Shortens each id, unless two would then be the same.
 fn Collector.finish(take self) -> Mailbox {
+  claim accounted_for(result) == old @message_count
+
   var mailbox = take @mailbox, uses = Map<Text, Int>()
   for submission in mailbox.submissions { uses.increment(submission.id.first_bytes(short_id_size)) }
   for edit submission in mailbox.submissions {

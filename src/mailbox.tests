@@ -1,5 +1,7 @@
 import ./samples { mail, mailbox_of }
 
+fn warnings_of(box: Mailbox) -> List<Text> { box.warnings.map(warning => "{warning}") }
+
 test "submissions are counted, and grouped by section whatever its case" {
   box = mailbox_of([
     mail("[Events] Fair", "From noon, all-day fun"),
@@ -25,7 +27,7 @@ test "every message that's left out or damaged gets a warning" {
 
   expect box.section_names == ["Events"]
   expect box.submissions.map(one => one.body) == ["Come along", "Half of"]
-  expect box.warnings == [
+  expect warnings_of(box) == [
     "message 2 ([events] Fair) is left out: it repeats message 1",
     "message 3 ([Pets] Photo) is left out: it has no text",
     "message 4 ([Ads] Pills) is left out: it's marked as deleted",
@@ -37,7 +39,7 @@ test "only the first message can be the mail program's own data, and it gets a w
   field = "X-IMAP: 1 2\n"
   box = mailbox_of([mail("Don't delete", "Data", field), mail("[Pets] Cat", "Lost", field)])
   expect box.submissions.map(one => one.title) == ["Cat"]
-  expect box.warnings
+  expect warnings_of(box)
     == ["message 1 ([Other] Don't delete) is left out: it's the mail program's own data"]
 }
 
@@ -54,7 +56,7 @@ test "a message whose length takes in the next one gets a warning" {
 
   box = mailbox_of([mail_with_length("{text}\n{next.trim_suffix("\n")}")])
   expect box.submissions.map(one => one.body) == ["From noon"]
-  expect box.warnings
+  expect warnings_of(box)
     == ["message 1 ([Ads] Sale) may have another message inside it, so check the mailbox"]
 }
 
@@ -78,4 +80,59 @@ test "submissions whose digests begin alike still have different ids" {
 test "an empty file is an empty mailbox, and another kind of file is refused" {
   expect mailbox_of([]) == Mailbox {}
   expect mailbox_of(["Dear editor,\n"]) fails mbox.FormatError {}
+}
+
+// There are few of each, so that messages often share a section or repeat one another.
+table Section | written: Str    | key: Str {
+  events      | "[Events] "     | "events"
+  shouted     | "Fwd: EVENTS: " | "events"
+  pets        | "Pets: "        | "pets"
+  missing     | ""              | "other"
+}
+
+table Content      | text: Str                        | words: Size {
+  short            | "Come along"                     | 2
+  like_a_separator | "Fair\nFrom 10:00 on 5 May 2027" | 7
+  dash             | "-"                              | 0
+}
+
+table Extra   | header: Str {
+  nothing     | ""
+  deleted     | "X-Status: D\n"
+  folder_data | "X-IMAP: 1 2\n"
+}
+
+data Sent { section: Section, has_title: Bool, content: Content, extra: Extra }
+
+test "each message is a submission, or else has a warning that says why not" (sent: List<Sent>) {
+  box = mailbox_of(sent.map(one => {
+    title = if one.has_title { "Fair" } else { "" }
+    mail("{one.section.written}{title}", one.content.text, one.extra.header)
+  }))
+
+  var kept = List<(Text, Size)>(), left_out = List<(Size, Problem)>(), sections = List<Text>()
+  for at, one in sent {
+    title = if one.has_title { "Fair" } else { "Untitled" }
+    line = "{one.section.key}|{title}|{one.content.text}|{one.content.words}"
+    if at == 0 and one.extra is :folder_data {
+      left_out.push((at + 1, :left_out(:folder_data)))
+    } else if one.extra is :deleted {
+      left_out.push((at + 1, :left_out(:deleted)))
+    } else if one.content.words == 0 {
+      left_out.push((at + 1, :left_out(:no_text)))
+    } else if kept.first_where(earlier => earlier.0 == line) is some(earlier) {
+      left_out.push((at + 1, :left_out(:repeats(earlier.1))))
+    } else {
+      kept.push((line, at + 1))
+      sections.push_unique(one.section.key)
+    }
+  }
+
+  lines = kept.map(one => one.0)
+  expect box.submissions.map(one => {
+    "{box.section_names[one.section].lower_ascii()}|{one.title}|{one.body}|{one.words}"
+  }) == sections.flat_map(name => lines.filter(line => line.starts_with(name)))
+
+  expect box.warnings.map(warning => (warning.message, warning.problem)) == left_out
+  expect Set.of(box.submissions.map(one => one.id)).size == kept.size
 }

@@ -116,6 +116,9 @@ fn way_back(kept: Path?, budget: Budget) -> Text {
 }
 
 fn read_mailbox(file: cli.File) -> Mailbox {
+  // She's told of every warning.
+  claim if succeeds { tell.calls.size == result.warnings.size }
+
   box = {
     var reader = io.reader(file.path())
     mailbox.read(() => reader.next())
@@ -126,7 +129,7 @@ fn read_mailbox(file: cli.File) -> Mailbox {
     })
   }
 
-  for warning in box.warnings { tell(warning) }
+  for warning in box.warnings { tell("{warning}") }
   box
 }
 
