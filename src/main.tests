@@ -222,6 +222,24 @@ test "a sheet from an earlier export shows what has come and gone" with scenario
   })
 }
 
+test "a sheet or a draft that can't be read is reported" with scenarios {
+  (arguments, message) = each(
+    ("pack week.mbox -s x -b 8", "\"x\": no such file or folder"),
+    ("resume x -b 8", "\"x\": no such file or folder"),
+    ("pack week.mbox -s twice -b 8", "twice: line 4 has an id that's already on the sheet"),
+    (
+      "pack week.mbox -s bad -b 8",
+      "bad: line 4 should begin with a score (a whole number from 0 to 4294967295, or skip) and an id",
+    ),
+  )
+
+  with_tool(() => {
+    write_file("twice", marks + "skip 2a338f26\n")
+    write_file("bad", marks + "high 0ddba11\n")
+    expect run_command(arguments) == CommandResult { exit_code: 2, stderr: "digest: {message}\n" }
+  })
+}
+
 test "the budget has to be a positive number" with scenarios {
   with_tool(() => {
     expect run_command("pack week.mbox -s marks {each("", "-b 0", "-b -5", "-b ten")}").exit_code

@@ -39,8 +39,48 @@ pub SheetError is Shown {
 
 type Mark = worth(Score) | skip | blank
 
+// The line's first two words are this mark and this id.
+spec fn gives(line: Str, id: Str, mark: Mark) -> Bool {
+  fields = unicode.words(line)
+  fields.size >= 2 and fields[1] == id and is_written_as(mark, fields[0])
+}
+
+spec fn is_written_as(mark: Mark, written: Str) -> Bool {
+  match mark {
+    :worth(score) => written.parse_digits(10) is some(number) and number == score
+    :skip => written.lower_ascii() == "skip"
+    :blank => true
+  }
+}
+
 // Every submission needs a mark, so that one that arrived late isn't passed over unseen.
 pub fn apply(sheet: Str, box: Mailbox) -> Scored {
+  // Each candidate is one of the submissions, with the score that's written beside its own id.
+  claim if succeeds {
+    every candidate in result.candidates {
+      box.submissions.has(candidate.submission) and any line in sheet.lines() {
+        gives(line, candidate.submission.id, :worth(candidate.score))
+      }
+    }
+  }
+
+  // A submission is only passed over if she wrote skip beside its id.
+  claim if succeeds {
+    every submission in box.submissions {
+      result.candidates.any(candidate => candidate.submission == submission)
+        or any line in sheet.lines() { gives(line, submission.id, :skip) }
+    }
+  }
+
+  // No submission is a candidate twice, and no score is used for two.
+  claim if succeeds {
+    every later, one in result.candidates {
+      every earlier in 0..later {
+        result.candidates[earlier].submission.id != one.submission.id
+      }
+    }
+  }
+
   var marks = parse(sheet), candidates = List<Candidate>(), unscored = List<Submission>()
   for submission in box.submissions {
     match marks.swap_remove(submission.id) else :blank {
@@ -56,6 +96,12 @@ pub fn apply(sheet: Str, box: Mailbox) -> Scored {
 
 // Reads each line's mark and id. The rest of a line is only there for the editor to read.
 fn parse(sheet: Str) -> Map<Text, Mark> {
+  claim if succeeds {
+    every id, mark in result {
+      any line in sheet.lines() { gives(line, id, mark) }
+    }
+  }
+
   var marks = Map<Text, Mark>()
   for index, line in sheet.lines() {
     fields = unicode.words(line)

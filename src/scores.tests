@@ -1,3 +1,5 @@
+import random
+
 fn submission(id: Str) -> Submission {
   Submission { id, section: 0, title: "About {id}", body: "Hello", words: 1 }
 }
@@ -38,4 +40,84 @@ test "an item can't have two scores" {
 
 test "ids that aren't in the mailbox are reported" {
   expect apply("1 aa\n2 bb\n3 cc", two_items()).unknown_ids == ["cc"]
+}
+
+// `gone` isn't in the mailbox. The others begin alike, and one looks like a score.
+table Id | text: Str {
+  short  | "12"
+  longer | "12ab"
+  other  | "ab12"
+  gone   | "12a"
+}
+
+table Layout      | before: Str       | gap: Str | after: Str {
+  plain           | ""                | " "      | "\n"
+  as_listed       | ""                | "  "     | "  7 words  [Events] 5 ab12\n"
+  loose           | "\n \t"           | "\u{a0}" | "\r\n"
+  after_a_comment | "#9 12\n# 9 12\n" | "\t"     | "\n"
+}
+
+data SheetLine { id: Id, mark: Mark, layout: Layout }
+
+fn sheet_of(lines: [SheetLine]) -> Text {
+  lines
+    .map(line => {
+      written = match line.mark {
+        :worth(score) => "{score}"
+        :skip => "skip"
+        :blank => "?"
+      }
+
+      "{line.layout.before}{written}{line.layout.gap}{line.id.text}{line.layout.after}"
+    })
+    .join("")
+}
+
+fn three_items() -> Mailbox {
+  submissions = [Id.short, :longer, :other].map(id => submission(id.text))
+  Mailbox { section_names: ["Events"], submissions }
+}
+
+test "each score lands on its own item, whatever the sheet's order and layout" (
+  marks: [(Score?, Layout); 4],
+  seed: u64,
+) {
+  var lines = List<SheetLine>(), expected = List<Candidate>()
+  for at, (score, layout) in marks {
+    id = Id.all[at]
+    lines.push(SheetLine {
+      id,
+      mark: if score is some(value) { :worth(value) } else { :skip },
+      layout,
+    })
+
+    if score is some(value) and id is not :gone {
+      expected.push(Candidate { submission: submission(id.text), score: value })
+    }
+  }
+
+  var rng = random.new(seed)
+  rng.shuffle(edit lines)
+  expect apply(sheet_of(lines), three_items())
+    == Scored { candidates: expected, unknown_ids: ["12a"] }
+}
+
+type SheetLines = List<SheetLine> where it.size <= 5
+
+test "a sheet is refused just when it repeats an id or leaves an item unmarked" (
+  lines: SheetLines,
+) {
+  unmarked = three_items().submissions.filter(one => {
+    not lines.any(line => line.id.text == one.id and line.mark is not :blank)
+  })
+
+  sheet = sheet_of(lines)
+  if Set.of(lines.map(line => line.id)).size < lines.size {
+    expect apply(sheet, three_items()) fails SheetError.repeated_id(_)
+  } else if unmarked.is_empty() {
+    expect apply(sheet, three_items()) succeeds
+  } else {
+    missing = blank_lines(three_items(), unmarked)
+    expect apply(sheet, three_items()) fails SheetError.unscored(missing)
+  }
 }
