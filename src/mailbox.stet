@@ -45,6 +45,13 @@ pub spec fn accounted_for(box: Mailbox) -> Int {
   box.submissions.size + box.warnings.count(warning => warning.problem is :left_out(_))
 }
 
+// What the choice and the draft rely on: each count is its body's, and each heading is one line.
+pub spec fn is_well_formed(box: Mailbox) -> Bool {
+  (every name in box.section_names { not name.has('\n') }) and every submission in box.submissions {
+    submission.words == words.words_in(submission.body) and not submission.title.has('\n')
+  }
+}
+
 const short_id_size = 8
 
 // Holds one message in memory at a time, and keeps only its text. `source` returns the file's next
@@ -56,6 +63,8 @@ pub fn read<E>(
   claim if succeeds {
     last mbox.Reader.next returned none and accounted_for(result) == mbox.Reader.next.calls.size - 1
   }
+
+  claim if succeeds { is_well_formed(result) }
 
   var reader = mbox.Reader.new(), collector = Collector {}
   reader.max_message_bytes = system.no_limit
@@ -71,6 +80,7 @@ type Collector {
   message_by_digest: Map<Text, Size> = Map(),
 }
   claim accounted_for(@mailbox) == @message_count
+  claim is_well_formed(@mailbox)
 
 fn Collector.add(edit self, take message: mbox.Message) {
   claim @message_count == old @message_count + 1
@@ -130,7 +140,7 @@ fn Mailbox.warn(edit self, message: Size, heading: Subject, problem: Problem) {
 
 // Shortens each id, unless two would then be the same.
 fn Collector.finish(take self) -> Mailbox {
-  claim accounted_for(result) == old @message_count
+  claim accounted_for(result) == old @message_count and is_well_formed(result)
 
   var mailbox = take @mailbox, uses = Map<Text, Int>()
   for submission in mailbox.submissions { uses.increment(submission.id.first_bytes(short_id_size)) }

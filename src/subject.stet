@@ -1,5 +1,4 @@
 // Reads the section and the title out of a message's subject.
-import unicode
 
 // Both are on one line, and neither is empty.
 pub data Subject { section: Text, title: Text }
@@ -9,6 +8,8 @@ const default_title = "Untitled"
 
 // Accepts "[Events] Bake sale" and "Events: Bake sale", after any "Re:" or "Fwd:".
 pub fn parse(header: Str) -> Subject {
+  claim not result.section.has('\n') and not result.title.has('\n')
+
   line = one_line(header)
   rest = without_reply_marks(line)
   (section, title) = split_section(rest) else ("", rest)
@@ -20,11 +21,25 @@ pub fn parse(header: Str) -> Subject {
 
 // A subject can hold any character, including line breaks and terminal escapes.
 fn one_line(header: Str) -> Text {
-  pieces = unicode.split_where(header, c => c.is_space() or c.is_unsafe_to_print())
-  pieces.filter(piece => not piece.is_empty()).join(" ")
+  claim not result.has('\n')
+
+  var line = "", needs_space = false
+  for c in header.chars {
+    if c.is_space() or c.is_unsafe_to_print() {
+      needs_space = not line.is_empty()
+    } else {
+      if needs_space { line.push(' ') }
+      line.push_char(c)
+      needs_space = false
+    }
+  }
+
+  line
 }
 
 fn without_reply_marks(line: Str) -> Str {
+  claim line.has('\n') or not result.has('\n')
+
   var rest = line
   while rest.cut(':') is (mark, some(after)) and mark.trim().lower_ascii() is "re" | "fw" | "fwd" {
     rest = after.trim()
@@ -34,6 +49,10 @@ fn without_reply_marks(line: Str) -> Str {
 }
 
 fn split_section(line: Str) -> (Str, Str)? {
+  claim if result is some((section, title)) and not line.has('\n') {
+    not section.has('\n') and not title.has('\n')
+  }
+
   if line.strip_prefix("[") is some(inside) and inside.cut(']') is (section, some(title)) {
     return (section.trim(), title.trim_prefix(":").trim())
   }

@@ -31,3 +31,7 @@ test "any subject becomes one line that's safe to print" (before: Text, after: T
     for c in text.chars { expect not c.is_unsafe_to_print() }
   }
 }
+
+test "each run of spaces or control characters becomes one space, except at the ends" {
+  expect one_line(" \tLost\r\n \u{1b}pets\u{2028}here\u{0} ") == "Lost pets here"
+}

@@ -1,0 +1,27 @@
+// Why moving text to another line, or indenting it, doesn't change its count.
+part of words
+
+pub proof fn gap_separates(before: [u8], gap: u8, after: [u8]) {
+  require is_utf8(before) and gap is ' ' | '\r' | '\n'
+
+  claim words_in(before + [gap] + after) == words_in(before) + words_in(after)
+
+  utf8_chars_join(before, [gap] + after)
+  utf8_chars_join([gap], after)
+  prove utf8_chars(before + [gap] + after) == utf8_chars(before) + [Int(gap)] + utf8_chars(after)
+  prove is_separator(gap)
+  separator_splits(utf8_chars(before), gap, utf8_chars(after), false)
+}
+
+proof fn separator_splits(before: [Int], gap: Int, after: [Int], is_in_word: Bool) {
+  require is_separator(gap)
+
+  claim words_from(before + [gap] + after, is_in_word)
+    == words_from(before, is_in_word) + words_from(after, false)
+
+  if before.size > 0 {
+    prove (before + [gap] + after)[1..] == before[1..] + [gap] + after
+    separator_splits(before[1..], gap, after, false)
+    separator_splits(before[1..], gap, after, true)
+  }
+}
