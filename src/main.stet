@@ -72,6 +72,38 @@ fn run(command: Command) {
 }
 
 fn pack(file: cli.File, options: Pack) {
+  // The choice is made with her budget, from all that her sheet scored in this mailbox.
+  claim before scores.apply(sheet, scored_box) {
+    last io.read_text(path, _) returned text
+      and path == options.scores.path()
+      and sheet == text
+      and last read_mailbox(source) returned box
+      and identical(source, file)
+      and scored_box == box
+  }
+
+  claim before selection.choose(candidates, budget) {
+    budget == options.budget
+      and last scores.apply returned scored
+      and candidates == scored.candidates
+  }
+
+  // The draft that's opened is laid out from the chosen items. Left untouched, it has exactly their
+  // words, and so is within the budget.
+  claim before editing.edit_and_copy(text, budget) {
+    budget == options.budget
+      and last read_mailbox returned box
+      and last selection.choose returned chosen
+      and draft.shows(text, box.section_names, chosen.map(one => one.submission))
+      and text.utf8() is some(untouched)
+      and if draft.count_words(untouched) returns words {
+        words == chosen.sum(one => one.submission.words) and words <= budget
+      }
+  }
+
+  // Whenever there's a choice, she gets its draft.
+  claim after selection.choose returned _ { editing.edit_and_copy called }
+
   box = read_mailbox(file)
   candidates = read_scores(options.scores, box)
   chosen = selection.choose(candidates, options.budget) catch e {

@@ -445,3 +445,73 @@ test "two runs at once keep their own drafts" with scenarios {
     }
   })
 }
+
+// The numbers are small so that ties and exact fits are common. A score of 4 stands for skip.
+type Sent { section: Size, words: Size, score: Size }
+  where section < 3 and 1 <= words <= 4 and score <= 4
+
+type Week = List<Sent> where it.size <= 5
+type SmallBudget = Size where 1 <= it <= 12
+
+// Each item has its own word, so its text shows which item it is.
+fn text_of(at: Size, item: Sent) -> Text { "item-{at} ".repeat(item.words).trim_end() }
+
+// Tries every subset, and returns those that the spec allows.
+fn allowed_subsets(sent: Week, budget: Size) -> List<List<Size>> {
+  var subsets: List<List<Size>> = [[]]
+  for at, item in sent {
+    if item.score < 4 { subsets += subsets.map(subset => subset + [at]) }
+  }
+
+  fitting = sent.filter(item => item.score < 4 and item.words <= budget)
+  subsets.filter(subset => {
+    1 <= subset.sum(at => sent[at].words) <= budget
+      and fitting.all(item => subset.any(at => sent[at].section == item.section))
+  })
+}
+
+test "from the mailbox to the clipboard, the digest is the best that's allowed" (
+  sent: Week,
+  budget: SmallBudget,
+) with scenarios {
+  with_tool(() => {
+    var mailbox = "", sheet = ""
+    for at, item in sent {
+      mailbox.add(mail("[S{item.section}] Title {at}", text_of(at, item)))
+    }
+
+    write_file("mail", mailbox)
+    listed = run_command("list mail").stdout
+    for at, item in sent {
+      line =
+        listed.lines().first_where(one => one.ends_with("Title {at}")) else panic("it's listed")
+      sheet.add(line.replace("?", if item.score == 4 { "skip" } else { "{item.score}" }) + "\n")
+    }
+
+    write_file("sheet", sheet)
+    ran = run_command("pack mail -s sheet -b {budget}")
+    allowed = allowed_subsets(sent, budget)
+    digest = read_file("clipboard") else {
+      expect allowed.is_empty() and ran.exit_code == 1
+      return
+    }
+
+    // Each item that's in the digest is there once, whole, and below its own section's heading.
+    var chosen = List<Size>()
+    for section in digest.split_text("=== S").list()[1..] {
+      for block in section.split_text("--- Title ").list()[1..] {
+        at = block.first_bytes(1).to_int() else panic("a title has its item's number")
+        expect section.starts_with("{sent[at].section} ===")
+        expect block.trim_end() == "{at} ---\n\n{text_of(at, sent[at])}"
+        chosen.push(at)
+      }
+    }
+
+    expect allowed.has(chosen.sorted())
+    expect chosen.sum(at => sent[at].score)
+      == allowed.map(subset => subset.sum(at => sent[at].score)).max()
+    expect ran.exit_code == 0
+    expect ran.stdout.lines().last()
+      == "Copied to the clipboard: {chosen.sum(at => sent[at].words)} of {budget} words."
+  })
+}

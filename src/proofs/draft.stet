@@ -75,6 +75,10 @@ proof fn lines_agree(text: [u8]) {
   }
 }
 
+spec fn body_words(submissions: [Submission]) -> Int {
+  submissions.sum(submission => words_in(submission.body))
+}
+
 proof fn words_by_group(submissions: [Submission]) {
   decreases submissions.size
 
@@ -84,4 +88,31 @@ proof fn words_by_group(submissions: [Submission]) {
   if submissions.chunks_by(submission => submission.section).first() is some(first) {
     words_by_group(submissions[first.size..])
   }
+}
+
+spec fn has_blocks(blocks: [Text], section_names: [Text], submissions: [Submission]) -> Bool {
+  every submission in submissions {
+    section_names.get(submission.section) is some(name)
+      and (any block in blocks { block.bytes == section_heading(name) })
+      and (any block in blocks { block.bytes == item_text(submission) })
+  }
+}
+
+proof fn blocks_by_group(blocks: [Text], section_names: [Text], submissions: [Submission]) {
+  require every group in submissions.chunks_by(submission => submission.section) {
+    has_blocks(blocks, section_names, group)
+  }
+
+  decreases submissions.size
+
+  claim has_blocks(blocks, section_names, submissions)
+
+  if submissions.chunks_by(submission => submission.section).first() is some(first) {
+    prove has_blocks(blocks, section_names, submissions[..first.size])
+    blocks_by_group(blocks, section_names, submissions[first.size..])
+  }
+}
+
+proof fn blocks_are_shown(blocks: [[u8]]) {
+  claim every block in blocks { (blocks.join("\n\n") + "\n").contains(block) }
 }
