@@ -1,6 +1,6 @@
 // Reads the section and the title out of a message's subject.
 
-// Both are on one line, and neither is empty.
+// Both are on one line, and neither is blank.
 pub data Subject { section: Text, title: Text }
 
 const default_section = "Other"
@@ -14,8 +14,8 @@ pub fn parse(header: Str) -> Subject {
   rest = without_reply_marks(line)
   (section, title) = split_section(rest) else ("", rest)
   Subject {
-    section: if section.is_empty() { default_section } else { section },
-    title: if title.is_empty() { default_title } else { title },
+    section: if section.is_blank() { default_section } else { section },
+    title: if title.is_blank() { default_title } else { title },
   }
 }
 

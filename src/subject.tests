@@ -24,6 +24,11 @@ test "a missing title is filled in" {
   expect parse(each("[Events]", "Events:")) == Subject { section: "Events", title: "Untitled" }
 }
 
+test "a name that can't be seen counts as missing" {
+  expect parse(each("\u{200d}", "[\u{200d}] \u{200d}"))
+    == Subject { section: "Other", title: "Untitled" }
+}
+
 test "any subject becomes one line that's safe to print" (before: Text, after: Text) {
   subject = parse("{before}{each("", "\n", "\u{1b}", ": ", "] ")}{after}")
   for text in [subject.section, subject.title] {
