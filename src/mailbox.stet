@@ -52,6 +52,12 @@ pub spec fn is_well_formed(box: Mailbox) -> Bool {
   }
 }
 
+pub spec fn is_by_section(submissions: [Submission]) -> Bool {
+  every later, one in submissions {
+    every earlier in 0..later { submissions[earlier].section <= one.section }
+  }
+}
+
 const short_id_size = 8
 
 // Holds one message in memory at a time, and keeps only its text. `source` returns the file's next
@@ -64,7 +70,7 @@ pub fn read<E>(
     last mbox.Reader.next returned none and accounted_for(result) == mbox.Reader.next.calls.size - 1
   }
 
-  claim if succeeds { is_well_formed(result) }
+  claim if succeeds { is_well_formed(result) and is_by_section(result.submissions) }
 
   var reader = mbox.Reader.new(), collector = Collector {}
   reader.max_message_bytes = system.no_limit
@@ -141,6 +147,7 @@ fn Mailbox.warn(edit self, message: Size, heading: Subject, problem: Problem) {
 // Shortens each id, unless two would then be the same.
 fn Collector.finish(take self) -> Mailbox {
   claim accounted_for(result) == old @message_count and is_well_formed(result)
+  claim is_by_section(result.submissions)
 
   var mailbox = take @mailbox, uses = Map<Text, Int>()
   for submission in mailbox.submissions { uses.increment(submission.id.first_bytes(short_id_size)) }

@@ -62,6 +62,15 @@ fn run(command: Command) {
     }
   }
 
+  // A draft that's resumed is opened just as its file has it.
+  claim before editing.edit_and_copy(text, _) {
+    if command is :resume(file, _) {
+      last io.read(path, _) returned contents and path == file.path() and text == contents
+    }
+  }
+
+  // Nothing else writes or removes a file, so her mailbox, sheet and earlier drafts are left alone.
+  claim never uses files except [files.read, editing.edit_and_copy]
   claim never uses programs except [editor.run, user.any_copy]
 
   match command {
@@ -119,6 +128,20 @@ fn pack(file: cli.File, options: Pack) {
 }
 
 fn finish(text: [u8], budget: Budget) {
+  claim succeeds == (editing.edit_and_copy returned :copied(_))
+
+  // She's told by how much a draft is over, and where her edits are.
+  claim every editing.edit_and_copy(_, given) returned outcome {
+    given == budget
+      and if outcome is :not_copied(reason, kept) {
+        fails :not_copied(message)
+          and (if reason is :over_budget(words) {
+            message.starts_with("not copied: the draft is {(words - budget).with_commas()} word")
+          })
+          and (if kept is some(file) { message.ends_with(file.display()) })
+      }
+  }
+
   outcome = editing.edit_and_copy(text, budget) catch e {
     fail Failure.not_copied("not copied: the draft's temporary file couldn't be used: {e}")
   }

@@ -21,6 +21,12 @@ fn blank_lines(box: Mailbox, submissions: [Submission]) -> Text {
 // A submission that the editor wants considered.
 pub data Candidate { submission: Submission, score: Score }
 
+pub spec fn is_by_section(candidates: [Candidate]) -> Bool {
+  every at in 1..candidates.size {
+    candidates[at - 1].submission.section <= candidates[at].submission.section
+  }
+}
+
 // `candidates` are in the mailbox's order. `unknown_ids` were on the sheet but not in the mailbox.
 pub data Scored { candidates: List<Candidate>, unknown_ids: List<Text> }
 
@@ -81,8 +87,16 @@ pub fn apply(sheet: Str, box: Mailbox) -> Scored {
     }
   }
 
+  claim if succeeds and mailbox.is_by_section(box.submissions) { is_by_section(result.candidates) }
+
   var marks = parse(sheet), candidates = List<Candidate>(), unscored = List<Submission>()
-  for submission in box.submissions {
+  for at, submission in box.submissions {
+    invariant if mailbox.is_by_section(box.submissions) {
+      is_by_section(candidates) and every one in candidates {
+        every later in box.submissions[at..] { one.submission.section <= later.section }
+      }
+    }
+
     match marks.swap_remove(submission.id) else :blank {
       :worth(score) => candidates.push(Candidate { submission, score })
       :skip => {}

@@ -29,9 +29,7 @@ pub spec fn is_allowed(candidates: [Candidate], budget: Int, picks: [Size]) -> B
 
 // Returns the chosen candidates, in their order. They have to be sorted by section.
 pub fn choose(candidates: [Candidate], budget: Size) -> List<Candidate> {
-  require every at in 1..candidates.size {
-    candidates[at - 1].submission.section <= candidates[at].submission.section
-  }
+  proved require scores.is_by_section(candidates)
 
   claim if succeeds { result.sum(chosen => chosen.submission.words) <= budget }
 
