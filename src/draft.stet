@@ -64,7 +64,6 @@ pub fn compose(section_names: [Text], submissions: [Submission]) -> Text {
   prove every group in groups { has_blocks(blocks, section_names, group) }
   proof blocks_by_group(blocks, section_names, submissions)
   prove blocks.is_empty() or blocks[0].starts_with("=")
-  proof blocks_are_shown(blocks.map(block => block.bytes))
   proof joined_blocks(blocks.map(block => block.bytes))
   blocks.join("\n\n") + "\n"
 }
@@ -113,7 +112,6 @@ fn item_block(submission: Submission) -> Text {
   title = heading(title_mark, submission.title)
   body = body_block(submission.body)
   proof line_break_separates(title, [])
-  proof line_break_separates(title.bytes + "\n", body)
   prove counted_words([]) == 0
   "{title}\n\n{body}"
 }
@@ -133,6 +131,7 @@ fn body_block(body: Str) -> Text {
 fn body_line(line: Str) -> Text {
   claim line_words(result) == words_in(line) and result.has('\n') == line.has('\n')
 
+  // The space adds no word.
   proof words.gap_separates([], ' ', line)
   if is_heading(line) { " {line}" } else { line }
 }

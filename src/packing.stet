@@ -63,6 +63,8 @@ pub fn pack(items: [Item], budget: Size) -> List<Size>? {
   for at, item in items {
     invariant is_current_section(items, budget, at, section)
     invariant section == -1 or is_frontier(items, budget, open, at, section)
+
+    // After the last item, this one says that the best plan is in `complete`.
     invariant is_frontier(items, budget, complete, at, section + 1)
 
     if item.words > budget { continue }

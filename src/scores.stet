@@ -91,6 +91,11 @@ pub fn apply(sheet: Str, box: Mailbox) -> Scored {
 
   var marks = parse(sheet), candidates = List<Candidate>(), unscored = List<Submission>()
   for at, submission in box.submissions {
+    // A mark is removed when it's used, so no later submission can have it.
+    invariant every one in candidates {
+      box.submissions.has(one.submission) and not marks.has(one.submission.id)
+    }
+
     invariant if mailbox.is_by_section(box.submissions) {
       is_by_section(candidates) and every one in candidates {
         every later in box.submissions[at..] { one.submission.section <= later.section }

@@ -4,8 +4,6 @@ part of draft
 
 proof fn line_break_separates(before: [u8], after: [u8]) {
   claim counted_words(before + ['\n'] + after) == counted_words(before) + counted_words(after)
-
-  parts_join(before, '\n', after)
 }
 
 proof fn joined_lines(lines: [[u8]]) {
@@ -13,11 +11,7 @@ proof fn joined_lines(lines: [[u8]]) {
 
   claim counted_words(lines.join("\n")) == lines.sum(line => line_words(line))
 
-  if lines.last() is some(last) {
-    parts_one(last, '\n')
-    joined_lines(lines[..lines.size - 1])
-    line_break_separates(lines[..lines.size - 1].join("\n"), last)
-  }
+  if lines.last() is some(last) { joined_lines(lines[..lines.size - 1]) }
 }
 
 proof fn joined_blocks(blocks: [[u8]]) {
@@ -26,12 +20,10 @@ proof fn joined_blocks(blocks: [[u8]]) {
 
   prove counted_words([]) == 0
 
-  line_break_separates(blocks.join("\n\n"), [])
   if blocks.size > 1 {
     earlier = blocks[..blocks.size - 1]
     joined_blocks(earlier)
     line_break_separates(earlier.join("\n\n") + "\n", blocks[blocks.size - 1])
-    prove blocks.join("\n\n") == earlier.join("\n\n") + "\n" + ['\n'] + blocks[blocks.size - 1]
   }
 }
 
@@ -43,7 +35,6 @@ proof fn words_by_line(text: [u8]) {
 
   end = text.find_or_end('\n')
   if end < text.size {
-    prove text == text[..end] + ['\n'] + text[end + 1..]
     words.gap_separates(text[..end], '\n', text[end + 1..])
     words_by_line(text[end + 1..])
   }
@@ -55,7 +46,6 @@ proof fn return_is_ignored(line: [u8]) {
   claim line_words(line + ['\r']) == line_words(line)
 
   words.gap_separates(line, '\r', [])
-  prove trimmed(line + ['\r']) == trimmed(line)
 }
 
 // `lines` drops each line's CR, and the empty line at the end.
@@ -108,11 +98,6 @@ proof fn blocks_by_group(blocks: [Text], section_names: [Text], submissions: [Su
   claim has_blocks(blocks, section_names, submissions)
 
   if submissions.chunks_by(submission => submission.section).first() is some(first) {
-    prove has_blocks(blocks, section_names, submissions[..first.size])
     blocks_by_group(blocks, section_names, submissions[first.size..])
   }
-}
-
-proof fn blocks_are_shown(blocks: [[u8]]) {
-  claim every block in blocks { (blocks.join("\n\n") + "\n").contains(block) }
 }

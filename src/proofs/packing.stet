@@ -145,6 +145,7 @@ proof fn adding_item(
       // A rival without the new item was matched already.
       prove matches(items, before, rival)
     } else {
+      // The rival ends with the new item.
       dropping_last(items, budget, at, rival, limit)
 
       // The rest of it was matched by an open plan, which has now taken the item too.

@@ -23,7 +23,6 @@ proof fn items_stand_in(candidates: [Candidate], items: [Item], budget: Size, pi
 
   // Each total is the same, since each of its terms is.
   chosen = picked(candidates, picks)
-  prove chosen.size == picks.size and every k, at in picks { chosen[k] == candidates[at] }
   prove chosen.sum(one => one.submission.words) == packing.total_words(items, picks)
   prove score_of(chosen) == packing.total_score(items, picks)
 }

@@ -6,10 +6,6 @@ pub proof fn gap_separates(before: [u8], gap: u8, after: [u8]) {
 
   claim words_in(before + [gap] + after) == words_in(before) + words_in(after)
 
-  utf8_chars_join(before, [gap] + after)
-  utf8_chars_join([gap], after)
-  prove utf8_chars(before + [gap] + after) == utf8_chars(before) + [Int(gap)] + utf8_chars(after)
-  prove is_separator(gap)
   separator_splits(utf8_chars(before), gap, utf8_chars(after), false)
 }
 
@@ -20,7 +16,6 @@ proof fn separator_splits(before: [Int], gap: Int, after: [Int], is_in_word: Boo
     == words_from(before, is_in_word) + words_from(after, false)
 
   if before.size > 0 {
-    prove (before + [gap] + after)[1..] == before[1..] + [gap] + after
     separator_splits(before[1..], gap, after, false)
     separator_splits(before[1..], gap, after, true)
   }
