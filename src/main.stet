@@ -110,8 +110,10 @@ fn pack(file: cli.File, options: Pack) {
       }
   }
 
-  // Whenever there's a choice, she gets its draft.
+  // No step is left out once the one before it has worked, and success means that it was copied.
+  claim after scores.apply returned _ { selection.choose called }
   claim after selection.choose returned _ { editing.edit_and_copy called }
+  claim succeeds == (editing.edit_and_copy returned :copied(_))
 
   box = read_mailbox(file)
   candidates = read_scores(options.scores, box)
