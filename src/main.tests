@@ -163,6 +163,15 @@ test "what's saved is recounted, and copied only if it fits" with scenarios {
   })
 }
 
+test "an item that's joined to the headings on both sides of it still counts" with scenarios {
+  with_tool(() => {
+    write_file("kept", "--- Fair --- Come along at noon --- Choir ---\n\nSing\n")
+    ran = run_command("resume kept -b 4")
+    expect ran.exit_code == 1 and read_file("clipboard") is none
+    expect ran.stderr.lines()[0] == "digest: not copied: the draft is 3 words over budget (7 of 4)"
+  })
+}
+
 test "nothing is copied without an editor, or after one that fails" with scenarios {
   (editor, reason) = each(
     ("EDITOR=", "set VISUAL or EDITOR to your editor's command"),
