@@ -62,3 +62,36 @@ test "an untouched draft has exactly the words of its items" (
   expect count_words(compose(box.section_names, box.submissions))
     == box.submissions.sum(submission => submission.words)
 }
+
+table Line       | text: Str {
+  prose          | "Come along"
+  blank          | ""
+  rule           | "---"
+  like_a_title   | "--- Original message ---"
+  like_a_section | "=== Agenda ==="
+}
+
+table Break  | text: Str {
+  kept       | "\n"
+  joined     | " "
+  return_key | "\r"
+}
+
+test "however a draft's lines are joined, none of its items' words go uncounted" (
+  items: List<(Bool, List<Line>)>,
+  breaks: [Break; 16],
+) {
+  box = mailbox_of(items.map(((is_event, lines)) => {
+    mail(
+      if is_event { "[Events] Fair" } else { "[Pets] Cat" },
+      lines.map(line => line.text).join("\n"),
+    )
+  }))
+
+  var edited = ""
+  for at, line in compose(box.section_names, box.submissions).lines() {
+    edited.add("{line}{breaks[at % breaks.size].text}")
+  }
+
+  expect count_words(edited) >= box.submissions.sum(submission => submission.words)
+}
