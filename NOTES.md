@@ -33,7 +33,9 @@
 - Mail with no plain-text version is read from its HTML. Attachments and attached messages are
   ignored. Signatures and quoted text are part of the body.
 - Control characters and runs of blank lines are removed from bodies, and flowed lines are rejoined.
-- A body line that looks like a heading is indented by a space, so that it's still counted.
+- A heading has its mark, `===` or `---`, at both ends and none between, so text that's joined to one
+  is counted. In a section's name or a title, a run of three or more `-` or `=` is shortened to two.
+- A body line whose first word is a mark is indented by a space, so that it's still counted.
 - There's no draft if no item fits. A draft with no words, or from an editor that exits with an
   error, isn't copied.
 - A draft has to be saved as UTF-8. One that isn't, or that has a NUL as UTF-16 does, isn't copied,

@@ -16,8 +16,21 @@ spec fn line_words(line: [u8]) -> Int {
 }
 
 spec fn looks_like_heading(line: [u8]) -> Bool {
-  (line.starts_with("=== ") and trimmed(line).ends_with(" ==="))
-    or (line.starts_with("--- ") and trimmed(line).ends_with(" ---"))
+  opaque
+
+  ((line.starts_with("=== ") and trimmed(line).ends_with(" ==="))
+      or (line.starts_with("--- ") and trimmed(line).ends_with(" ---")))
+    and not has_mark(between_marks(trimmed(line)))
+}
+
+spec fn between_marks(line: [u8]) -> [u8] {
+  if line.size < 8 { [] } else { line[4..line.size - 4] }
+}
+
+spec fn has_mark(text: [u8]) -> Bool { text.contains("===") or text.contains("---") }
+
+spec fn could_begin_heading(line: [u8]) -> Bool {
+  line == "===" or line == "---" or line.starts_with("=== ") or line.starts_with("--- ")
 }
 
 spec fn trimmed(line: [u8]) -> [u8] { line.trim_end_chars(spaces) }
@@ -31,15 +44,15 @@ pub spec fn shows(text: [u8], section_names: [Text], submissions: [Submission]) 
   }
 }
 
-spec fn section_heading(name: Str) -> [u8] { "=== ".bytes + name + " ===" }
+spec fn section_heading(name: Str) -> [u8] { "=== ".bytes + label(name) + " ===" }
 
 spec fn item_text(submission: Submission) -> [u8] {
-  "--- ".bytes + submission.title + " ---\n\n" + indented(submission.body)
+  "--- ".bytes + label(submission.title) + " ---\n\n" + indented(submission.body)
 }
 
 spec fn indented(body: [u8]) -> [u8] {
   body.parts('\n')
-    .map(line => if looks_like_heading(line) { [' '] + line } else { line })
+    .map(line => if could_begin_heading(line) { [' '] + line } else { line })
     .join("\n")
 }
 
@@ -86,23 +99,55 @@ pub fn count_words(text: Str) -> Size {
   spec content = text.trim_prefix("\u{feff}")
   claim result == counted_words(content)
 
+  lines = text.lines()
   proof lines_agree(content)
-  text.lines().sum(line => if is_heading(line) { 0 } else { words.count(line) })
+  prove lines.map(line => line.bytes) == content.bytes.line_list()
+  prove lines.sum(line => line_words(line)) == counted_words(content)
+  prove lines.sum(line => count_line(line)) == lines.sum(line => line_words(line))
+  lines.sum(line => count_line(line))
+}
+
+fn count_line(line: Str) -> Size {
+  claim result == line_words(line)
+
+  if is_heading(line) { 0 } else { words.count(line) }
 }
 
 fn heading(mark: Str, name: Str) -> Text {
   claim if (mark == "===" or mark == "---") and not name.has('\n') { counted_words(result) == 0 }
 
-  "{mark} {name} {mark}"
+  "{mark} {label(name)} {mark}"
 }
 
-// A heading has its mark at both ends, so text that gets joined to one by accident is counted.
+// Shortens each run of - or = that would be taken for a mark.
+fn label(name: Str) -> Text {
+  claim not has_mark(result)
+  claim name.has('\n') or not result.has('\n')
+  claim has_mark(name) or result == name
+
+  if not name.contains(section_mark) and not name.contains(title_mark) { return name }
+
+  var shown = ""
+  for c in name.chars {
+    invariant not has_mark(shown)
+    invariant name.has('\n') or not (shown.has('\n') or _rest.has('\n'))
+
+    if (c == '-' and shown.ends_with("--")) or (c == '=' and shown.ends_with("==")) { continue }
+    shown.push_char(c)
+  }
+
+  shown
+}
+
+// A heading has its mark at both ends and none between, so text that gets joined to one is counted.
 fn is_heading(line: Str) -> Bool {
   claim result == looks_like_heading(line)
 
-  [section_mark, title_mark].any(mark => {
-    line.starts_with("{mark} ") and line.trim_end().ends_with(" {mark}")
-  })
+  text = line.trim_end()
+  name = text.bytes.slice(4, text.size - 4) else []
+  [section_mark, title_mark].any(mark => line.starts_with("{mark} ") and text.ends_with(" {mark}"))
+    and not name.contains(section_mark)
+    and not name.contains(title_mark)
 }
 
 fn item_block(submission: Submission) -> Text {
@@ -127,11 +172,13 @@ fn body_block(body: Str) -> Text {
   lines.join("\n")
 }
 
-// A sender's line that looks like a heading is indented, so that its words still count.
+// A sender's line that begins like a heading is indented, so that its words still count, even if
+// more is joined to it.
 fn body_line(line: Str) -> Text {
+  claim result == if could_begin_heading(line) { [' '] + line } else { line }
   claim line_words(result) == words_in(line) and result.has('\n') == line.has('\n')
 
   // The space adds no word.
   proof words.gap_separates([], ' ', line)
-  if is_heading(line) { " {line}" } else { line }
+  if line.cut(' ').0 is "===" | "---" { " {line}" } else { line }
 }

@@ -38,6 +38,18 @@ test "text that's joined to a heading is counted" {
   expect count_words(each("--- Fair --- Come along", "Come along --- Fair ---")) == 3
 }
 
+test "a divider in a body isn't taken for a heading's mark" {
+  box = mailbox_of([mail("[Events] Fair", "---\nCome along\n---")])
+  reflowed = compose(box.section_names, box.submissions).replace("\nCome along\n", " Come along ")
+  expect count_words(reflowed) == 2
+}
+
+test "a heading is still free when its name has marks in it" {
+  box = mailbox_of([mail("[A===B] Cat --- found -----", "Thanks")])
+  text = compose(box.section_names, box.submissions)
+  expect text == "=== A==B ===\n\n--- Cat -- found -- ---\n\nThanks\n" and count_words(text) == 1
+}
+
 // The things that could be counted differently in a draft than in a message.
 table Piece      | text: Str {
   word           | "cat"
