@@ -60,6 +60,21 @@ test "a message whose length takes in the next one gets a warning" {
     == ["message 1 ([Ads] Sale) may have another message inside it, so check the mailbox"]
 }
 
+const separator = "From a@example.org Mon Jan  4 09:00:00 2027\n"
+
+test "a message that's cut short gets a warning" {
+  rest = each("\n\nFrom 10:00 on 5 May 2027\n\nUse Mill Lane\n", " until 10:")
+  box = mailbox_of(["{separator}Subject: [Roads] Works\n\nHigh Street is shut{rest}"])
+  expect warnings_of(box) == ["message 1 ([Roads] Works) may be cut short, so check the mailbox"]
+}
+
+test "a message whose From line isn't recognized doesn't vanish into the one before" {
+  sale = mail("[Ads] Sale", "--b\n\nAt noon\n--b--", "Content-Type: multipart/mixed; boundary=b\n")
+  box = mailbox_of([sale, "From root\nSubject: [Pets] Cat\n\nLost\n"])
+  expect warnings_of(box)
+    == ["message 1 ([Ads] Sale) may have another message inside it, so check the mailbox"]
+}
+
 test "an id doesn't depend on the other mail, or on being read" {
   alone = mailbox_of([mail("[Events] Fair", "Come along")])
   later =
