@@ -151,3 +151,57 @@ test "each message is a submission, or else has a warning that says why not" (se
   expect box.warnings.map(warning => (warning.message, warning.problem)) == left_out
   expect Set.of(box.submissions.map(one => one.id)).size == kept.size
 }
+
+table FromLine | text: Str {
+  usual        | "From a@example.org Mon Jan  4 09:00:00 2027"
+  bare         | "From root"
+  no_time      | "From a@example.org Mon Jan  4 2027"
+}
+
+table Paragraph    | text: Str {
+  prose            | "Come along"
+  begins_with_from | "From noon until late"
+  date             | "From 10:00 on 5 May 2027"
+  date_and_place   | "From 10:00 on 5 May 2027\nWhere: Mill Lane"
+  sign_off         | "From - the committee"
+}
+
+// A message as a careless program stores it, with no quoting.
+data Unquoted { from_line: FromLine, paragraphs: List<Paragraph>, is_multipart: Bool }
+
+fn Unquoted.text(self) -> Text { "Hello" + @paragraphs.map(one => "\n\n{one.text}").join("") }
+
+fn Unquoted.stored(self, number: Size) -> Text {
+  from_line = if number == 0 { FromLine.usual } else { @from_line }
+  header = "{from_line.text}\nSubject: Item {number}\n"
+  if not @is_multipart { return "{header}\n{@text()}\n\n" }
+  "{header}Content-Type: multipart/mixed; boundary=b\n\n--b\n\n{@text()}\n--b--\n\n"
+}
+
+test "however the file is stored, each message arrives whole or a warning points to it" (
+  sent: List<Unquoted>,
+  bytes_lost: u8,
+) {
+  var file = ""
+  for number, one in sent { file.add(one.stored(number)) }
+
+  // A file that's cut at the end of a line can't be told from a whole one.
+  cut = file.first_bytes(max(file.size - bytes_lost % 8, 0))
+  box = mailbox_of([if cut.ends_with("\n") { file } else { cut }])
+
+  // A message that wasn't found is inside the last one that was.
+  var title = ""
+  for number, one in sent {
+    own_title = "Item {number}"
+    found = box.submissions.first_where(submission => submission.title == own_title)
+    if found is not none { title = own_title }
+    expect found?.body == one.text() or box.warnings.any(warning => warning.subject.title == title)
+  }
+
+  is_sound = file == cut and sent.all(one => {
+    one.from_line is :usual
+      and one.paragraphs.all(paragraph => paragraph is :prose | :begins_with_from)
+  })
+
+  if is_sound { expect box.warnings.is_empty() }
+}
