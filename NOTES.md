@@ -28,8 +28,9 @@
   id that's no longer in the mailbox gets a warning.
 - A message is left out, with a warning, if it has no words, is marked as deleted, repeats an
   earlier one's section, title and text, or is the folder data that Dovecot and Alpine put first.
-- A damaged message is kept, with a warning. One whose Content-Length seems to take in another
-  message gets a warning too, and is read as one.
+- A damaged message is kept, with a warning. So is one that may have another inside it (a From line
+  with a header below), and one that may be cut short (its last line has no end, or what comes next
+  has neither a sender nor a subject). Such messages aren't split or joined up again.
 - Mail with no plain-text version is read from its HTML. Attachments and attached messages are
   ignored. Signatures and quoted text are part of the body.
 - Control characters and runs of blank lines are removed from bodies, and flowed lines are rejoined.

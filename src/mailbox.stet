@@ -24,7 +24,7 @@ pub data Mailbox {
 // `message` is its place in the file, counting from 1.
 pub data Warning { message: Size, subject: Subject, problem: Problem }
 
-pub type Problem = left_out(Reason) | damaged | may_hide_another
+pub type Problem = left_out(Reason) | damaged | may_be_cut_short | may_hide_another
 pub type Reason = folder_data | deleted | no_text | repeats(message: Size)
 
 pub Warning is Shown {
@@ -35,6 +35,7 @@ pub Warning is Shown {
       :left_out(:no_text) => "is left out: it has no text"
       :left_out(:repeats(earlier)) => "is left out: it repeats message {earlier}"
       :damaged => "is damaged, so check its text"
+      :may_be_cut_short => "may be cut short, so check the mailbox"
       :may_hide_another => "may have another message inside it, so check the mailbox"
     }
   }
@@ -60,6 +61,9 @@ pub spec fn is_by_section(submissions: [Submission]) -> Bool {
 
 const short_id_size = 8
 
+// A real message has at least one of these in its header.
+const mail_fields: List<Text> = ["from", "subject"]
+
 // Holds one message in memory at a time, and keeps only its text. `source` returns the file's next
 // chunk, or none at its end.
 pub fn read<E>(
@@ -82,6 +86,7 @@ pub fn read<E>(
 type Collector {
   mailbox: Mailbox = Mailbox {},
   message_count: Size = 0,
+  last_heading: Subject? = none,
   section_by_key: Map<Text, Size> = Map(),
   message_by_digest: Map<Text, Size> = Map(),
 }
@@ -93,9 +98,8 @@ fn Collector.add(edit self, take message: mbox.Message) {
 
   @message_count += 1
 
-  // A sender can write the fields that these two look at, so neither is passed over in silence.
+  // A sender can write the field that this looks at, so it isn't passed over in silence.
   is_folder_data = @message_count == 1 and message.is_folder_data()
-  may_hide_another = has_run_over(message)
 
   flags = message.take_flags()
   (root, problems) = mime.parse(message.bytes, mime.Limits {})
@@ -106,8 +110,16 @@ fn Collector.add(edit self, take message: mbox.Message) {
   digest = codec.hex(sha256.sha256("{key}\n{heading.title}\n{content.text}"))
 
   number = @message_count
+  previous = replace(edit @last_heading, heading)
   edit box = @mailbox
-  if may_hide_another { box.warn(number, heading, :may_hide_another) }
+
+  // If a body's From line wasn't quoted, the rest of that body arrives as a message with no header.
+  if previous is some(cut) and not mail_fields.any(name => root.headers.get(name) is not none) {
+    box.warn(number - 1, cut, :may_be_cut_short)
+  }
+
+  if not message.bytes.ends_with("\n") { box.warn(number, heading, :may_be_cut_short) }
+  if has_message_inside(message.bytes) { box.warn(number, heading, :may_hide_another) }
   if is_folder_data { return box.warn(number, heading, :left_out(:folder_data)) }
   if flags.standard.has(:deleted) { return box.warn(number, heading, :left_out(:deleted)) }
   if word_count == 0 { return box.warn(number, heading, :left_out(:no_text)) }
@@ -129,15 +141,21 @@ fn Collector.add(edit self, take message: mbox.Message) {
   })
 }
 
-// The reader trusts Content-Length, since mutt and Dovecot don't quote a body's From lines. But a
-// wrong one can take in the messages that follow.
-fn has_run_over(message: mbox.Message) -> Bool {
-  if mime.Headers.parse(message.bytes).get("content-length") is none { return false }
-  pieces = mbox.parse(concat(["From -\n\n", message.bytes])) catch _ {
-    panic("it begins with a separator")
+// Looks for a From line with a header below it. The reader passes over one that has an unusual
+// form, or that a wrong Content-Length takes in.
+fn has_message_inside(message: [u8]) -> Bool {
+  var is_below_from_line = false
+  for line in message.split('\n') {
+    if line.starts_with("From ") {
+      is_below_from_line = true
+    } else if line.trim().is_empty() {
+      is_below_from_line = false
+    } else if is_below_from_line and line.cut(':') is (name, some(_)) {
+      if mail_fields.any(field => name.equals_no_case_ascii(field)) { return true }
+    }
   }
 
-  pieces.size > 1
+  false
 }
 
 fn Mailbox.warn(edit self, message: Size, heading: Subject, problem: Problem) {

@@ -60,6 +60,12 @@ test "a message whose length takes in the next one gets a warning" {
     == ["message 1 ([Ads] Sale) may have another message inside it, so check the mailbox"]
 }
 
+test "a message with its true length needs no quoting" {
+  box = mailbox_of([mail_with_length("--b\n\nFrom 10:00 on 5 May 2027\n--b--\n")])
+  expect box.submissions.map(one => one.body) == ["From 10:00 on 5 May 2027"]
+  expect box.warnings.is_empty()
+}
+
 const separator = "From a@example.org Mon Jan  4 09:00:00 2027\n"
 
 test "a message that's cut short gets a warning" {
