@@ -52,6 +52,11 @@ test "mail with no plain version is read from its HTML" {
   expect body_of("Content-Type: text/html\n\n{cells}").text == "a\nb\nc\nd e"
 }
 
+test "text that HTML hides or strikes out isn't part of the body" {
+  page = `<div style="display:none">View in browser</div>Tickets <s>$10</s>$5`
+  expect body_of("Content-Type: text/html\n\n{page}").text == "Tickets $5"
+}
+
 test "flowed lines are joined, but not across a quote or a signature" {
   flowed = "Content-Type: text/plain; format=Flowed"
   expect body_of("{flowed}\n\nBake \nsale \n> Old \n> news\n From me \n-- \nAl").text

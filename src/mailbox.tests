@@ -35,6 +35,13 @@ test "every message that's left out or damaged gets a warning" {
   ]
 }
 
+test "mail that's read from its HTML gets a warning, since some of its meaning may be lost" {
+  page = `Book <a href="https://example.org">here</a> by 7<sup>30</sup>`
+  box = mailbox_of([mail("[Events] Fair", page, "Content-Type: text/html\n")])
+  expect box.submissions.size == 1
+  expect warnings_of(box) == ["message 1 ([Events] Fair) is read from its HTML, so check its text"]
+}
+
 test "only the first message can be the mail program's own data, and it gets a warning" {
   field = "X-IMAP: 1 2\n"
   box = mailbox_of([mail("Don't delete", "Data", field), mail("[Pets] Cat", "Lost", field)])
