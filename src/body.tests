@@ -81,3 +81,38 @@ test "a damaged message never puts a control character in the text" (position: u
     expect c is '\n' | '\t' or unicode.category(c) is not :control
   }
 }
+
+table Element     | open: Str                                 | close: Str     | is_read: Bool {
+  block           | "<div>"                                   | "</div>"       | true
+  paragraph       | "<p>"                                     | "</p>"         | true
+  bold            | `<span style="font-weight: bold">`        | "</span>"      | true
+  after_a_tracker | `<img style="display:none">`              | ""             | true
+  hidden_block    | `<div style="color: red; DISPLAY: none">` | "</div>"       | false
+  hidden_span     | "<span hidden>"                           | "</span>"      | false
+  template        | "<template>"                              | "</template>"  | false
+  struck          | "<s>"                                     | "</s>"         | false
+  deleted         | "<del>"                                   | "</del>"       | false
+  lined_through   | `<span style="text-decoration: line-through">` | "</span>" | false
+}
+
+test "the words of HTML mail are just those that are shown and not struck out" (
+  steps: List<Element?>,
+) {
+  // Each step opens an element, or closes the last one, and is followed by a word of its own.
+  var page = "", open = List<Element>(), expected = List<Text>()
+  for at, step in steps {
+    if step is some(element) {
+      page.add(element.open)
+      open.push(element)
+    } else if open.pop() is some(element) {
+      page.add(element.close)
+    }
+
+    page.add(" w{at} ")
+    if open.all(element => element.is_read) { expected.push("w{at}") }
+  }
+
+  for element in reverse open { page.add(element.close) }
+  expect body_of("Content-Type: text/html\n\n{page}").text.words().list().join(" ")
+    == expected.join(" ")
+}
