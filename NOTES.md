@@ -31,8 +31,9 @@
 - A damaged message is kept, with a warning. So is one that may have another inside it (a From line
   with a header below), and one that may be cut short (its last line has no end, or what comes next
   has neither a sender nor a subject). Such messages aren't split or joined up again.
-- Mail with no plain-text version is read from its HTML. Attachments and attached messages are
-  ignored. Signatures and quoted text are part of the body.
+- Mail with no plain-text version is read from its HTML, with a warning, since links' addresses,
+  pictures and formatting are lost. Text that its own tag hides or strikes out is dropped.
+- Attachments and attached messages are ignored. Signatures and quoted text are part of the body.
 - Control characters and runs of blank lines are removed from bodies, and flowed lines are rejoined.
 - A heading has its mark, `===` or `---`, at both ends and none between, so text that's joined to one
   is counted. In a section's name or a title, a run of three or more `-` or `=` is shortened to two.

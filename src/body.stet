@@ -5,10 +5,10 @@ import extra/mime
 import html/appearance
 
 // `is_damaged` means that some of the text couldn't be decoded, and is missing or replaced.
-pub data Body { text: Text, is_damaged: Bool }
+pub data Body { text: Text, is_damaged: Bool, is_from_html: Bool = false }
 
 pub fn extract(message: mime.Part) -> Body {
-  var pieces = List<Text>(), is_damaged = false
+  var pieces = List<Text>(), is_damaged = false, is_from_html = false
   for part in message.body_parts("text/plain") {
     decoded = part.text_strict() catch _ {
       is_damaged = true
@@ -16,10 +16,12 @@ pub fn extract(message: mime.Part) -> Body {
     }
 
     piece = tidy(plain_text(part.headers, decoded))
-    if not piece.is_empty() { pieces.push(piece) }
+    if piece.is_empty() { continue }
+    if part.headers.content_type() == "text/html" { is_from_html = true }
+    pieces.push(piece)
   }
 
-  Body { text: pieces.join("\n\n"), is_damaged }
+  Body { text: pieces.join("\n\n"), is_damaged, is_from_html }
 }
 
 fn plain_text(headers: mime.Headers, decoded: Str) -> Text {
@@ -52,17 +54,35 @@ fn unflow(text: Str, deletes_space: Bool) -> Text {
   joined
 }
 
-// For mail that has no plain version. It keeps the words and the breaks between paragraphs.
+// An element whose text is to be dropped, from `start` on. `depth` counts the open tags of its
+// name.
+type Unwanted { tag: Text, start: Size, depth: Size = 0 }
+
+// For mail that has no plain version. It keeps the words and the breaks between paragraphs. An
+// element's text is only dropped once its end tag is found, so a missing one can't lose the rest.
 fn html_text(source: Str) -> Text {
-  var text = "", is_hidden = false
+  var text = "", is_hidden = false, unwanted: Unwanted? = none
   for token in html.tokenizer(source) {
     match token {
       :start(tag) => {
         is_hidden = tag.name is "script" | "style" | "title"
+        if unwanted is none and is_unwanted(tag) {
+          unwanted = Unwanted { tag: tag.name, start: text.size }
+        }
+
+        if edit unwanted is some(open) and open.tag == tag.name { open.depth += 1 }
         add_break(edit text, tag.name)
       }
       :end(name) => {
         is_hidden = false
+        if edit unwanted is some(open) and open.tag == name {
+          open.depth -= 1
+          if open.depth == 0 {
+            drop_from(edit text, open.start)
+            unwanted = none
+          }
+        }
+
         add_break(edit text, name)
       }
       :text(run) => if not is_hidden { text.add(run.replace("\r", " ").replace("\n", " ")) }
@@ -71,6 +91,20 @@ fn html_text(source: Str) -> Text {
   }
 
   text.lines().map(line => unicode.words(line).join(" ")).join("\n")
+}
+
+// Whether the sender hid the element, or struck it out.
+fn is_unwanted(tag: html.Tag) -> Bool {
+  if html.is_void(tag.name) { return false }
+  style = appearance.read_style(tag.get("style") else "", tag.get("hidden"))
+  tag.name is "s" | "strike" | "del" | "template" or style.is_struck or style.is_displayed == false
+}
+
+// The words on either side stay apart, if the dropped text was all that parted them.
+fn drop_from(edit text: Text, start: Size) {
+  had_gap = text[start..].bytes.any(byte => byte.is_space())
+  text.truncate(start)
+  if had_gap { text.push(' ') }
 }
 
 fn add_break(edit text: Text, tag: Str) {

@@ -57,6 +57,11 @@ test "text that HTML hides or strikes out isn't part of the body" {
   expect body_of("Content-Type: text/html\n\n{page}").text == "Tickets $5"
 }
 
+test "dropping an element's text neither joins words nor loses what follows" {
+  expect body_of("Content-Type: text/html\n\nat<s> ten </s>noon").text == "at noon"
+  expect body_of("Content-Type: text/html\n\n<p hidden>one<p>two</p>").text == "one\n\ntwo"
+}
+
 test "flowed lines are joined, but not across a quote or a signature" {
   flowed = "Content-Type: text/plain; format=Flowed"
   expect body_of("{flowed}\n\nBake \nsale \n> Old \n> news\n From me \n-- \nAl").text

@@ -24,7 +24,7 @@ pub data Mailbox {
 // `message` is its place in the file, counting from 1.
 pub data Warning { message: Size, subject: Subject, problem: Problem }
 
-pub type Problem = left_out(Reason) | damaged | may_be_cut_short | may_hide_another
+pub type Problem = left_out(Reason) | damaged | read_from_html | may_be_cut_short | may_hide_another
 pub type Reason = folder_data | deleted | no_text | repeats(message: Size)
 
 pub Warning is Shown {
@@ -35,6 +35,7 @@ pub Warning is Shown {
       :left_out(:no_text) => "is left out: it has no text"
       :left_out(:repeats(earlier)) => "is left out: it repeats message {earlier}"
       :damaged => "is damaged, so check its text"
+      :read_from_html => "is read from its HTML, so check its text"
       :may_be_cut_short => "may be cut short, so check the mailbox"
       :may_hide_another => "may have another message inside it, so check the mailbox"
     }
@@ -128,6 +129,7 @@ fn Collector.add(edit self, take message: mbox.Message) {
   }
 
   if content.is_damaged or not problems.is_empty() { box.warn(number, heading, :damaged) }
+  if content.is_from_html { box.warn(number, heading, :read_from_html) }
 
   section = @section_by_key.get_or_insert(key, box.section_names.size)
   if section == box.section_names.size { box.section_names.push(heading.section) }
