@@ -52,6 +52,18 @@ test "mail with no plain version is read from its HTML" {
   expect body_of("Content-Type: text/html\n\n{cells}").text == "a\nb\nc\nd e"
 }
 
+// Returns a message with a plain version and an HTML one.
+fn in_two_versions(plain: Str, page: Str) -> Text {
+  parts =
+    "--b\nContent-Type: text/plain\n\n{plain}\n--b\nContent-Type: text/html\n\n{page}\n--b--\n"
+  "Content-Type: multipart/alternative; boundary=b\n\n{parts}"
+}
+
+test "mail whose plain version is empty is read from its HTML" {
+  expect body_of(in_two_versions("", "<p>Lost cat</p>"))
+    == Body { text: "Lost cat", is_damaged: false, is_from_html: true }
+}
+
 test "text that HTML hides or strikes out isn't part of the body" {
   page = `<div style="display:none">View in browser</div>Tickets <s>$10</s>$5`
   expect body_of("Content-Type: text/html\n\n{page}").text == "Tickets $5"
