@@ -133,3 +133,26 @@ test "the words of HTML mail are just those that are shown and not struck out" (
   expect body_of("Content-Type: text/html\n\n{page}").text.words().list().join(" ")
     == expected.join(" ")
 }
+
+table Filler     | text: Str {
+  word           | "cat"
+  space          | " "
+  line_break     | "\n"
+  no_break_space | "\u{a0}"
+  rule           | " ____ "
+}
+
+test "a message has words if either version has, and the plain one comes first" (
+  plain: List<Filler>,
+  page: List<Filler>,
+) {
+  text = body_of(
+    in_two_versions(
+      plain.map(one => one.text).join(""),
+      page.map(one => one.text).join("").replace("cat", "dog"),
+    )
+  ).text
+
+  expect text.contains("cat") == plain.has(:word)
+  expect text.contains("dog") == (page.has(:word) and not plain.has(:word))
+}
