@@ -31,7 +31,7 @@
 - A damaged message is kept, with a warning. So is one that may have another inside it (a From line
   with a header below), and one that may be cut short (its last line has no end, or what comes next
   has neither a sender nor a subject). Such messages aren't split or joined up again.
-- Mail with no plain-text version is read from its HTML, with a warning, since links' addresses,
+- Mail with no words in plain text is read from its HTML, with a warning, since links' addresses,
   pictures and formatting are lost. Text that its own tag hides or strikes out is dropped.
 - Attachments and attached messages are ignored. Signatures and quoted text are part of the body.
 - Control characters and runs of blank lines are removed from bodies, and flowed lines are rejoined.

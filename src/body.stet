@@ -3,13 +3,20 @@ import html
 import unicode
 import extra/mime
 import html/appearance
+import ./words
 
 // `is_damaged` means that some of the text couldn't be decoded, and is missing or replaced.
 pub data Body { text: Text, is_damaged: Bool, is_from_html: Bool = false }
 
+// Some programs send a plain version with nothing in it, beside the real one.
 pub fn extract(message: mime.Part) -> Body {
+  plain = version_of(message, "text/plain")
+  if words.count(plain.text) > 0 { plain } else { version_of(message, "text/html") }
+}
+
+fn version_of(message: mime.Part, preferred_type: Str) -> Body {
   var pieces = List<Text>(), is_damaged = false, is_from_html = false
-  for part in message.body_parts("text/plain") {
+  for part in message.body_parts(preferred_type) {
     decoded = part.text_strict() catch _ {
       is_damaged = true
       part.text_lossy()
