@@ -9,6 +9,15 @@ test "replies and forwards keep their section" {
   expect parse(header) == Subject { section: "Lost pets", title: "Tabby" }
 }
 
+test "a forward in brackets, or a numbered reply, keeps its section" {
+  header = each("[Fwd: [Events] Bake sale]", "Re[2]: Events: Bake sale")
+  expect parse(header) == Subject { section: "Events", title: "Bake sale" }
+}
+
+test "a character that has no width doesn't make a second section" {
+  expect parse("[Events\u{200b}] Bake sale") == Subject { section: "Events", title: "Bake sale" }
+}
+
 test "only the first name is the section" {
   expect parse("Letters: Re: parking") == Subject { section: "Letters", title: "Re: parking" }
   expect parse("[Council] Vote: 5-2") == Subject { section: "Council", title: "Vote: 5-2" }
