@@ -49,3 +49,31 @@ test "any subject becomes one line that's safe to print" (before: Text, after: T
 test "each run of spaces or control characters becomes one space, except at the ends" {
   expect one_line(" \tLost\r\n \u{1b}pets\u{2028}here\u{0} ") == "Lost pets here"
 }
+
+// What mail programs do to a subject (RFC 5256, section 2.1).
+table Relay       | before: Str | after: Str {
+  reply           | "Re: "      | ""
+  numbered_reply  | "RE[12]: "  | ""
+  forward         | "Fwd:"      | ""
+  short_forward   | "FW : "     | ""
+  wrapped_forward | "[Fwd: "    | "]"
+}
+
+table Unseen       | text: Str {
+  nothing          | ""
+  zero_width_space | "\u{200b}"
+  word_joiner      | "\u{2060}"
+  order_mark       | "\u{feff}"
+  soft_hyphen      | "\u{ad}"
+}
+
+test "a subject means the same however it's passed on, and whatever unseen marks it picks up" (
+  relays: List<Relay>,
+  unseen: Unseen,
+  position: u8,
+) {
+  var header: Text = each("[Events] Fair [new]", "Events: Fair [new]")
+  for relay in relays { header = "{relay.before}{header}{relay.after}" }
+  header.insert(Int(position) % (header.size + 1), unseen.text)
+  expect parse(header) == Subject { section: "Events", title: "Fair [new]" }
+}
