@@ -22,6 +22,8 @@
 - Between selections with the same score, the one with fewer words wins. So an item that scores 0
   only gets in to represent its section.
 - Sections are in the order of their first message, and a section's items in the mailbox's order.
+- `Re[2]:` and `[Fwd: …]` are read as `Re:` and `Fwd:` are. Zero-width spaces and soft hyphens are
+  removed from subjects.
 - Every item needs a score or `skip`. Otherwise there's no draft, and the missing lines are printed.
 - A skipped item isn't a submission, so a section whose items are all skipped needs no place.
 - A score's id comes from the item's section, title and text, so a sheet outlasts a new export. An

@@ -27,7 +27,7 @@ fn one_line(header: Str) -> Text {
   for c in header.chars {
     if c.is_space() or c.is_unsafe_to_print() {
       needs_space = not line.is_empty()
-    } else {
+    } else if not is_unseen(c) {
       if needs_space { line.push(' ') }
       line.push_char(c)
       needs_space = false
@@ -37,15 +37,32 @@ fn one_line(header: Str) -> Text {
   line
 }
 
+// These come along with pasted text. Joiners aren't among them, since emoji and some scripts need
+// those.
+fn is_unseen(c: Char) -> Bool { c is '\u{ad}' | '\u{200b}' | '\u{2060}' | '\u{feff}' }
+
+// Some programs count their replies, as in "Re[2]:", and some put a whole forward in brackets.
 fn without_reply_marks(line: Str) -> Str {
   claim line.has('\n') or not result.has('\n')
 
   var rest = line
-  while rest.cut(':') is (mark, some(after)) and mark.trim().lower_ascii() is "re" | "fw" | "fwd" {
-    rest = after.trim()
+  while rest.cut(':') is (mark, some(after)) {
+    if is_reply_mark(mark) {
+      rest = after.trim()
+    } else if mark.equals_no_case_ascii("[fwd") and after.strip_suffix("]") is some(inside) {
+      rest = inside.trim()
+    } else {
+      break
+    }
   }
 
   rest
+}
+
+fn is_reply_mark(mark: Str) -> Bool {
+  (word, count) = mark.trim().cut('[')
+  if count is some(rest) and rest.strip_suffix("]")?.parse_digits(10) is none { return false }
+  word.trim().lower_ascii() is "re" | "fw" | "fwd"
 }
 
 fn split_section(line: Str) -> (Str, Str)? {
