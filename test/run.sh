@@ -89,6 +89,14 @@ expect_text err 'has to be saved as UTF-8'
 [ ! -e clipboard ] || { echo "a draft in Latin-1 was copied"; exit 1; }
 printf 'caf\351 one' | cmp - temp/digest-*.txt
 
+# The command that it prints for carrying on works as it stands, whatever the folder is called.
+ln -s "$PROGRAM" fakes/digest
+for folder in "my drafts" "Ann's" 'a$b;c'; do
+  mkdir "$folder"
+  expect_exit 1 env TMPDIR="$PWD/$folder" EDITOR=add-words "$PROGRAM" resume --budget 7 expected
+  expect_exit 0 env EDITOR=trim sh -c "$(sed -n 's/.*To carry on: //p' err)"
+done
+
 expect_exit 2 "$PROGRAM" list missing
 expect_text err 'no such file or folder'
 
