@@ -1,6 +1,7 @@
 // The digest command: reads its arguments and files, and reports what happened.
 import cli
 import io
+import shlex
 import user
 import extra/mbox
 import ./draft
@@ -140,7 +141,7 @@ fn finish(text: [u8], budget: Budget) {
           and (if reason is :over_budget(words) {
             message.starts_with("not copied: the draft is {(words - budget).with_commas()} word")
           })
-          and (if kept is some(file) { message.ends_with(file.display()) })
+          and (if kept is some(file) { message.ends_with(shlex.quote(file.display())) })
       }
   }
 
@@ -169,7 +170,7 @@ fn explain(reason: editing.Reason, budget: Budget) -> Text {
 
 fn way_back(kept: Path?, budget: Budget) -> Text {
   file = kept else return ""
-  "\nYour edits are kept. To carry on: digest resume --budget {budget} {file}"
+  "\nYour edits are kept. To carry on: digest resume --budget {budget} {shlex.quote(file.display())}"
 }
 
 fn read_mailbox(file: cli.File) -> Mailbox {
