@@ -174,7 +174,8 @@ fn way_back(kept: Path?, budget: Budget) -> Text {
 }
 
 fn read_mailbox(file: cli.File) -> Mailbox {
-  // She's told of every warning.
+  // Nothing is dropped from what was read, and she's told of every warning.
+  claim if succeeds { last mailbox.read returned whole and result == whole }
   claim if succeeds { tell.calls.size == result.warnings.size }
 
   box = {
