@@ -6,6 +6,22 @@
   draft, and says the next budget that would work.
 - **Do headings count?** The spec counts the words of bodies. So the section and title lines that
   the command adds are free, in the edited draft too, and an untouched draft is never over budget.
+  A title of any length is free, and so is any line that's typed as a heading, so the copied text
+  can be much longer than the budget. The alternative is to count titles as part of their items.
+- **Should closing the editor without saving copy the draft?** It does. So does an editor that
+  returns at once, such as `code` without `--wait`: the untrimmed draft is copied and its file is
+  removed. The alternative is to ask first when the draft hasn't changed.
+- **Is there a fixed list of sections?** Any name in a subject is a section, and is owed a place,
+  as Other is. That includes `[EXTERNAL] Events: …`, the German reply `AW: …` and `Reminder: …`,
+  and the only cure is to skip the item or edit the mailbox. The alternative is to be given the
+  list, or to let the score sheet change an item's section.
+- **What if the submission is in an attachment?** With "See attached" and a document or a forwarded
+  message, the item is those two words, and there's no warning. The alternative is a warning for
+  every attachment that isn't a picture.
+- **Does the newsletter take languages that have no spaces?** A paragraph of Chinese counts as one
+  word. The alternative is to count its characters.
+- **How long should a refused draft be kept?** It's in the temporary folder, which many systems
+  empty at a restart. The alternative is to keep it beside the mailbox.
 
 ## Rules that must always hold
 1. The items picked for me never add up to more words than my budget.
