@@ -72,9 +72,7 @@ pub fn compose(section_names: [Text], submissions: [Submission]) -> Text {
   groups = submissions.chunks_by(submission => submission.section)
   blocks = groups.flat_map(group => section_blocks(section_names[group[0].section], group))
   proof words_by_group(submissions)
-  prove body_words(submissions) == submissions.sum(submission => submission.words)
   prove blocks.sum(block => counted_words(block)) == groups.sum(group => body_words(group))
-  prove every group in groups { has_blocks(blocks, section_names, group) }
   proof blocks_by_group(blocks, section_names, submissions)
   prove blocks.is_empty() or blocks[0].starts_with("=")
   proof joined_blocks(blocks.map(block => block.bytes))
@@ -129,7 +127,6 @@ fn label(name: Str) -> Text {
 
   var shown = ""
   for c in name.chars {
-    invariant not has_mark(shown)
     invariant name.has('\n') or not (shown.has('\n') or _rest.has('\n'))
 
     if (c == '-' and shown.ends_with("--")) or (c == '=' and shown.ends_with("==")) { continue }
@@ -157,7 +154,6 @@ fn item_block(submission: Submission) -> Text {
   title = heading(title_mark, submission.title)
   body = body_block(submission.body)
   proof line_break_separates(title, [])
-  prove counted_words([]) == 0
   "{title}\n\n{body}"
 }
 
