@@ -1,27 +1,12 @@
 # Notes
 
 ## Open questions about the spec
-- **What if every section has an item that fits alone, but one from each doesn't fit together?**
-  The budget and the section rule can't both hold then. The command breaks neither: it makes no
-  draft, and says the next budget that would work.
-- **Do headings count?** The spec counts the words of bodies. So the section and title lines that
-  the command adds are free, in the edited draft too, and an untouched draft is never over budget.
-  A title of any length is free, and so is any line that's typed as a heading, so the copied text
-  can be much longer than the budget. The alternative is to count titles as part of their items.
 - **Should closing the editor without saving copy the draft?** It does. So does an editor that
   returns at once, such as `code` without `--wait`: the untrimmed draft is copied and its file is
   removed. The alternative is to ask first when the draft hasn't changed.
-- **Is there a fixed list of sections?** Any name in a subject is a section, and is owed a place,
-  as Other is. That includes `[EXTERNAL] Events: …`, the German reply `AW: …` and `Reminder: …`,
-  and the only cure is to skip the item or edit the mailbox. The alternative is to be given the
-  list, or to let the score sheet change an item's section.
 - **What if the submission is in an attachment?** With "See attached" and a document or a forwarded
   message, the item is those two words, and there's no warning. The alternative is a warning for
   every attachment that isn't a picture.
-- **Does the newsletter take languages that have no spaces?** A paragraph of Chinese counts as one
-  word. The alternative is to count its characters.
-- **How long should a refused draft be kept?** It's in the temporary folder, which many systems
-  empty at a restart. The alternative is to keep it beside the mailbox.
 
 ## Rules that must always hold
 1. The items picked for me never add up to more words than my budget.
@@ -33,6 +18,9 @@
 5. A draft that's over budget never reaches my clipboard, and I'm told by how much it's over.
 6. What's copied is what I saved, and if it isn't copied, my edits aren't lost.
 7. No submission is passed over without my being told, and no score lands on the wrong item.
+8. I'm told of every document or message attached to a submission that the digest doesn't read.
+9. A draft's file is only removed if I changed it and it was copied, if it's blank, or if it's
+   unchanged after my editor failed.
 
 ## Other rules
 - Between selections with the same score, the one with fewer words wins. So an item that scores 0
@@ -60,6 +48,8 @@
   error, isn't copied.
 - A draft has to be saved as UTF-8. One that isn't, or that has a NUL as UTF-16 does, isn't copied,
   and is kept as it was saved.
-- The draft is edited in a new file, `digest-….txt` in the temporary folder, so `resume` never
-  changes the file that it's given. The new file is only removed if it was copied, is blank, or is
-  unchanged after the editor failed. So it's still there if the command is killed.
+- The draft is edited in a new file, `digest-….txt` in the folder where the command is run, that
+  only I can read. It never replaces another file, and it's still there if the command is killed.
+  If it can't be made, I'm told why, no editor opens, and the exit code is 1.
+- `resume` makes a new file too, so it never changes or removes the one that it's given. Every
+  printed `resume` command has the file's full path.
