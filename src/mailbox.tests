@@ -218,3 +218,86 @@ test "however the file is stored, each message arrives whole or a warning points
 
   if is_sound { expect box.warnings.is_empty() }
 }
+
+// Returns a part of a message. `header` has any more parameters of its type, and then more lines.
+fn leaf(content_type: Str, text: Str, header: Str = "") -> Text {
+  "Content-Type: {content_type}{header}\n\n{text}"
+}
+
+// Its boundary comes from its size, and so isn't that of any multipart inside it.
+fn multipart(kind: Str, parts: [Text]) -> Text {
+  boundary = "b{parts.sum(one => one.size)}."
+  inside = parts.map(one => "--{boundary}\n{one}\n").join("")
+  leaf("multipart/{kind}", "{inside}--{boundary}--", "; boundary={boundary}")
+}
+
+fn file(content_type: Str, name: Str) -> Text {
+  leaf(content_type, "Contents", "\nContent-Disposition: attachment; filename={name}")
+}
+
+fn plain(text: Str) -> Text { leaf("text/plain", text, "; charset=utf-8") }
+
+fn mail_of(subject: Str, content: Str, header: Str = "") -> Text {
+  "{separator}Subject: {subject}\n{header}{content}\n\n"
+}
+
+fn minutes(name: Str) -> Text {
+  multipart("mixed", [plain("See attached."), file("application/pdf", name)])
+}
+
+fn sheet_of(box: Mailbox) -> List<Text> { box.submissions.map(one => "{one.id} {one.words}") }
+
+test "a notice in an attachment gets a warning" {
+  box = mailbox_of([mail_of("[Council] Minutes", minutes("minutes.pdf"))])
+  expect sheet_of(box) == ["0e8a7b0c 2"]
+  expect warnings_of(box)
+    == ["message 1 ([Council] Minutes) has an attachment that isn't read: minutes.pdf"]
+}
+
+test "a forwarded message gets a warning, by its type" {
+  forwarded = leaf("message/rfc822", "Subject: [Events] Fair\n\nThe fair is on Saturday at ten.")
+  content = multipart("mixed", [plain("See below."), forwarded])
+  box = mailbox_of([mail_of("Fwd: [Events] Fair", content)])
+  expect sheet_of(box) == ["6c9f80a4 2"]
+  expect warnings_of(box)
+    == ["message 1 ([Events] Fair) has an attachment that isn't read: message/rfc822"]
+}
+
+test "a file that's inside the HTML version gets a warning, on one line" {
+  disposition = "\nContent-Disposition: inline; filename*=utf-8''f%C3%AAte%0Aprogramme.pdf"
+  page = multipart("mixed", [
+    leaf("text/html", "<p>The programme is here.</p>"),
+    leaf("application/pdf", "%PDF", disposition),
+  ])
+
+  content = multipart("alternative", [plain("The programme is here."), page])
+  box = mailbox_of([mail_of("[Events] Choir", content)])
+  expect sheet_of(box) == ["306fdb68 4"]
+  expect warnings_of(box)
+    == ["message 1 ([Events] Choir) has an attachment that isn't read: fête programme.pdf"]
+}
+
+test "a picture gets no warning, but a document does even if its message has no text" {
+  tabby = multipart("mixed", [plain("Call 555-0142"), file("image/png", "tabby.png")])
+  letter = multipart("mixed", [file("application/msword", "parking.doc")])
+  box = mailbox_of([mail_of("[Lost pets] Tabby", tabby), mail_of("[Letters] Parking", letter)])
+  expect sheet_of(box) == ["78d5eb2c 2"]
+  expect warnings_of(box) == [
+    "message 2 ([Letters] Parking) has an attachment that isn't read: parking.doc",
+    "message 2 ([Letters] Parking) is left out: it has no text",
+  ]
+}
+
+test "a message that repeats another's text still gets a warning for its own attachment" {
+  box = mailbox_of([
+    mail_of("[Council] Minutes", minutes("minutes.pdf")),
+    mail_of("Re: [Council] Minutes", minutes("corrected.pdf")),
+  ])
+
+  expect sheet_of(box) == ["0e8a7b0c 2"]
+  expect warnings_of(box) == [
+    "message 1 ([Council] Minutes) has an attachment that isn't read: minutes.pdf",
+    "message 2 ([Council] Minutes) has an attachment that isn't read: corrected.pdf",
+    "message 2 ([Council] Minutes) is left out: it repeats message 1",
+  ]
+}

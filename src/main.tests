@@ -116,6 +116,22 @@ test "warnings about the mail stay out of the sheet" with scenarios {
   })
 }
 
+test "list and pack both warn of an attachment, and print what they would without it"
+    with scenarios {
+  parts = "--b\n\nCall 555-0142\n--b\nContent-Type: application/pdf; name=poster.pdf\n\n%PDF\n--b--"
+  attached = mail("Lost pets: Tabby", parts, "Content-Type: multipart/mixed; boundary=b\n")
+  command = each("list week.mbox", pack_eight)
+  with_tool(() => {
+    write_file("typed", "Trimmed")
+    without = run_command(command)
+    write_file("week.mbox", week().replace(mail("Lost pets: Tabby", "Call 555-0142"), attached))
+    expect run_command(command) == CommandResult {
+      stdout: without.stdout,
+      stderr: "digest: message 2 ([Lost pets] Tabby) has an attachment that isn't read: poster.pdf\n",
+    }
+  })
+}
+
 test "a mailbox that can't be read is reported" with scenarios {
   with_tool(() => {
     write_file("letter", "Dear editor,\n")
