@@ -4,9 +4,9 @@
 - **Should closing the editor without saving copy the draft?** It does. So does an editor that
   returns at once, such as `code` without `--wait`: the untrimmed draft is copied and its file is
   removed. The alternative is to ask first when the draft hasn't changed.
-- **What if the submission is in an attachment?** With "See attached" and a document or a forwarded
-  message, the item is those two words, and there's no warning. The alternative is a warning for
-  every attachment that isn't a picture.
+- **Is a calendar invitation another version of the text?** Mail programs send it as one, but it
+  may hold the only mention of the time and place. So it gets an attachment's warning, as does any
+  document that's sent as a version. The alternative is to trust the sender's program.
 
 ## Rules that must always hold
 1. The items picked for me never add up to more words than my budget.
@@ -39,7 +39,13 @@
   has neither a sender nor a subject). Such messages aren't split or joined up again.
 - Mail with no words in plain text is read from its HTML, with a warning, since links' addresses,
   pictures and formatting are lost. Text that its own tag hides or strikes out is dropped.
-- Attachments and attached messages are ignored. Signatures and quoted text are part of the body.
+- A sign-off and quoted text are part of the body.
+- A message that's left out for having no text or for repeating another still gets its attachments'
+  warnings. Deleted mail and folder data don't.
+- An attached message is one attachment, whatever is inside it. So is whatever is nested more than
+  100 parts deep. An attachment's name is put on one line as a subject is, and keeps any slashes.
+- Another version of the text is one that's sent as an alternative to it, isn't marked as an
+  attachment, and is plain text, HTML, or formatted text with no file name.
 - Control characters and runs of blank lines are removed from bodies, and flowed lines are rejoined.
 - A heading has its mark, `===` or `---`, at both ends and none between, so text that's joined to one
   is counted. In a section's name or a title, a run of three or more `-` or `=` is shortened to two.

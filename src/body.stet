@@ -3,10 +3,12 @@ import html
 import unicode
 import extra/mime
 import html/appearance
+import ./attachments
 import ./words
 
 // `is_damaged` means that some of the text couldn't be decoded, and is missing or replaced.
-pub data Body { text: Text, is_damaged: Bool, is_from_html: Bool = false }
+// `unread` has a name for each attachment.
+pub data Body { text: Text, is_damaged: Bool, is_from_html: Bool = false, unread: List<Text> = [] }
 
 // Some programs send a plain version with nothing in it, beside the real one.
 pub fn extract(message: mime.Part) -> Body {
@@ -16,7 +18,8 @@ pub fn extract(message: mime.Part) -> Body {
 
 fn version_of(message: mime.Part, preferred_type: Str) -> Body {
   var pieces = List<Text>(), is_damaged = false, is_from_html = false
-  for part in message.body_parts(preferred_type) {
+  parts = message.body_parts(preferred_type)
+  for part in parts {
     decoded = part.text_strict() catch _ {
       is_damaged = true
       part.text_lossy()
@@ -28,7 +31,8 @@ fn version_of(message: mime.Part, preferred_type: Str) -> Body {
     pieces.push(piece)
   }
 
-  Body { text: pieces.join("\n\n"), is_damaged, is_from_html }
+  unread = attachments.unread(message, parts)
+  Body { text: pieces.join("\n\n"), is_damaged, is_from_html, unread }
 }
 
 fn plain_text(headers: mime.Headers, decoded: Str) -> Text {

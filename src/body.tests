@@ -36,8 +36,11 @@ const with_attachments = """
   """
 
 test "only the message's own plain text is taken from multipart mail" {
-  expect body_of(with_attachments.replace("\n", each("\n", "\r\n")))
-    == Body { text: "Café well-known\n\nAfter the photo", is_damaged: false }
+  expect body_of(with_attachments.replace("\n", each("\n", "\r\n"))) == Body {
+    text: "Café well-known\n\nAfter the photo",
+    is_damaged: false,
+    unread: ["minutes.txt"],
+  }
 }
 
 test "a message that's only an attachment has no text" {

@@ -24,7 +24,14 @@ pub data Mailbox {
 // `message` is its place in the file, counting from 1.
 pub data Warning { message: Size, subject: Subject, problem: Problem }
 
-pub type Problem = left_out(Reason) | damaged | read_from_html | may_be_cut_short | may_hide_another
+pub type Problem =
+  | left_out(Reason)
+  | unread_attachment(name: Text)
+  | damaged
+  | read_from_html
+  | may_be_cut_short
+  | may_hide_another
+
 pub type Reason = folder_data | deleted | no_text | repeats(message: Size)
 
 pub Warning is Shown {
@@ -34,6 +41,7 @@ pub Warning is Shown {
       :left_out(:deleted) => "is left out: it's marked as deleted"
       :left_out(:no_text) => "is left out: it has no text"
       :left_out(:repeats(earlier)) => "is left out: it repeats message {earlier}"
+      :unread_attachment(name) => "has an attachment that isn't read: {name}"
       :damaged => "is damaged, so check its text"
       :read_from_html => "is read from its HTML, so check its text"
       :may_be_cut_short => "may be cut short, so check the mailbox"
@@ -123,6 +131,7 @@ fn Collector.add(edit self, take message: mbox.Message) {
   if has_message_inside(message.bytes) { box.warn(number, heading, :may_hide_another) }
   if is_folder_data { return box.warn(number, heading, :left_out(:folder_data)) }
   if flags.standard.has(:deleted) { return box.warn(number, heading, :left_out(:deleted)) }
+  for name in content.unread { box.warn(number, heading, :unread_attachment(name)) }
   if word_count == 0 { return box.warn(number, heading, :left_out(:no_text)) }
   if @message_by_digest.get(digest) is some(earlier) {
     return box.warn(number, heading, :left_out(:repeats(earlier)))

@@ -1,4 +1,4 @@
-import ./samples { mail, mailbox_of }
+import ./samples { file, leaf, mail, mailbox_of, multipart, plain }
 
 fn warnings_of(box: Mailbox) -> List<Text> { box.warnings.map(warning => "{warning}") }
 
@@ -218,24 +218,6 @@ test "however the file is stored, each message arrives whole or a warning points
 
   if is_sound { expect box.warnings.is_empty() }
 }
-
-// Returns a part of a message. `header` has any more parameters of its type, and then more lines.
-fn leaf(content_type: Str, text: Str, header: Str = "") -> Text {
-  "Content-Type: {content_type}{header}\n\n{text}"
-}
-
-// Its boundary comes from its size, and so isn't that of any multipart inside it.
-fn multipart(kind: Str, parts: [Text]) -> Text {
-  boundary = "b{parts.sum(one => one.size)}."
-  inside = parts.map(one => "--{boundary}\n{one}\n").join("")
-  leaf("multipart/{kind}", "{inside}--{boundary}--", "; boundary={boundary}")
-}
-
-fn file(content_type: Str, name: Str) -> Text {
-  leaf(content_type, "Contents", "\nContent-Disposition: attachment; filename={name}")
-}
-
-fn plain(text: Str) -> Text { leaf("text/plain", text, "; charset=utf-8") }
 
 fn mail_of(subject: Str, content: Str, header: Str = "") -> Text {
   "{separator}Subject: {subject}\n{header}{content}\n\n"

@@ -14,3 +14,21 @@ pub fn mailbox_of(messages: [Text]) -> Mailbox {
   var chunks = messages.join("").bytes.chunks(7).map(chunk => copy chunk).reversed()
   mailbox.read(() => chunks.pop())
 }
+
+// Returns a part of a message. `header` has any more parameters of its type, and then more lines.
+pub fn leaf(content_type: Str, text: Str, header: Str = "") -> Text {
+  "Content-Type: {content_type}{header}\n\n{text}"
+}
+
+// Its boundary comes from its size, and so isn't that of any multipart inside it.
+pub fn multipart(kind: Str, parts: [Text]) -> Text {
+  boundary = "b{parts.sum(one => one.size)}."
+  inside = parts.map(one => "--{boundary}\n{one}\n").join("")
+  leaf("multipart/{kind}", "{inside}--{boundary}--", "; boundary={boundary}")
+}
+
+pub fn file(content_type: Str, name: Str) -> Text {
+  leaf(content_type, "Contents", "\nContent-Disposition: attachment; filename={name}")
+}
+
+pub fn plain(text: Str) -> Text { leaf("text/plain", text, "; charset=utf-8") }

@@ -19,8 +19,8 @@ pub fn parse(header: Str) -> Subject {
   }
 }
 
-// A subject can hold any character, including line breaks and terminal escapes.
-fn one_line(header: Str) -> Text {
+// A header can hold any character, including line breaks and terminal escapes.
+pub fn one_line(header: Str) -> Text {
   claim not result.has('\n')
 
   var line = "", needs_space = false

@@ -1,0 +1,62 @@
+// Finds the parts of a message that may hold a notice, but that its text isn't taken from.
+import extra/mime
+import ./subject
+
+// Returns a name for each, in the message's order. `text_parts` are the parts that were read.
+pub fn unread(message: mime.Part, text_parts: [mime.Part]) -> List<Text> {
+  // The library lists some of the text too: what has a file name, or is neither plain nor HTML.
+  text_starts = (text_parts.map(part => part.start) + version_starts(message)).sorted()
+  message.attachments()
+    .filter(part => not is_picture_or_signature(part) and not holds_any(part, text_starts))
+    .map(part => file_name(part.headers) else part.headers.content_type())
+}
+
+fn is_picture_or_signature(part: mime.Part) -> Bool {
+  content_type = part.headers.content_type()
+  content_type.starts_with("image/")
+    or content_type is "application/pgp-signature" | "application/pkcs7-signature"
+      | "application/x-pkcs7-signature"
+}
+
+// A part with a uuencoded file in it is read in pieces, which don't start where it does.
+fn holds_any(part: mime.Part, sorted_starts: [Size]) -> Bool {
+  sorted_starts.get(sorted_starts.partition_point(start => start < part.start)) is some(next)
+    and next < part.end
+}
+
+// Returns where each version of the text starts. A version may be bundled with its pictures.
+fn version_starts(part: mime.Part) -> List<Size> {
+  if not part.is_multipart { return [] }
+  var starts = part.parts.flat_map(inner => version_starts(inner))
+  if part.headers.content_type() == "multipart/alternative" {
+    for version in part.parts {
+      is_bundle = version.headers.content_type() == "multipart/related"
+      text = if is_bundle and version.parts.first() is some(first) { first } else { version }
+      if can_be_version(text.headers) { starts.push(text.start) }
+    }
+  }
+
+  starts
+}
+
+// A file or an invitation may be sent as a version too, but can say more than the text does.
+fn can_be_version(headers: mime.Headers) -> Bool {
+  disposition = headers.get_text("content-disposition") else ""
+  if disposition.lower_ascii().starts_with("attachment") { return false }
+  match headers.content_type() {
+    "text/plain" | "text/html" => true
+    "text/enriched" | "text/richtext" | "text/rtf" | "application/rtf" | "text/markdown"
+      | "text/watch-html" | "text/x-amp-html" => file_name(headers) is none
+    else => false
+  }
+}
+
+// `Headers.file_name` is for saving a file. It cuts a name at a slash, and refuses a line break.
+fn file_name(headers: mime.Headers) -> Text? {
+  for (field, parameter) in [("content-disposition", "filename"), ("content-type", "name")] {
+    name = subject.one_line(headers.param_lossy(field, parameter) else "")
+    if not name.is_blank() { return name }
+  }
+
+  none
+}
