@@ -93,6 +93,11 @@ fn drafts_left() -> List<List<u8>> {
   })
 }
 
+fn unchanged_note(budget: Int, file: Str) -> Text {
+  "digest: the draft wasn't changed. If your editor is still open, save it there and run: "
+    + "digest resume --budget {budget} {file}\n"
+}
+
 test "list prints a score sheet" with scenarios {
   sheet = """
     # Replace each ? with a whole number (higher is better), or with skip.
@@ -155,6 +160,23 @@ test "an untouched draft that fills the budget is copied" with scenarios {
     expect run_command(pack_eight)
       == CommandResult { stdout: "{summary}Copied to the clipboard: 8 of 8 words.\n" }
     expect read_file("clipboard") == first_draft
+  })
+}
+
+test "an unchanged draft is copied and kept, since her editor may still be opening it"
+    with scenarios {
+  command = each(pack_eight, "resume kept -b 8")
+  with_tool(() => {
+    write_file("kept", first_draft)
+    ran = run_command(command)
+    expect ran.exit_code == 0 and read_file("clipboard") == first_draft
+    expect drafts_left() == [copy first_draft.bytes]
+
+    kept = ran.stderr.words().last() else panic("it says where the draft is")
+    expect ran.stderr == unchanged_note(8, kept)
+    write_file(kept, "Trimmed later\n")
+    expect run_command("resume --budget 8 {kept}").exit_code == 0
+    expect read_file("clipboard") == "Trimmed later\n"
   })
 }
 
