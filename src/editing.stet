@@ -62,13 +62,14 @@ pub fn edit_and_copy(text: [u8], budget: Size) -> Outcome {
   claim before io.save_private(_, _) { not editor.run called }
   claim never uses files except [files.read, io.save_private, io.remove, editor.run, user.any_copy]
 
-  // Her file is only removed once it's on the clipboard, or if it has no work of hers in it.
+  // Her file is only removed if she changed it and it was copied, if it's blank, or if it's
+  // unchanged after her editor failed.
   claim before io.remove(removed, _) {
     last io.read(file, _) returned saved
       and file == removed
-      and (user.any_copy returned true
-        or saved == text
-        or saved.utf8() is some(edited) and edited.is_blank())
+      and (saved != text and user.any_copy returned true
+        or saved.utf8() is some(edited) and edited.is_blank()
+        or saved == text and editor.run returned false)
   }
 
   // Otherwise the result names it.
