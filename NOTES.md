@@ -1,9 +1,6 @@
 # Notes
 
 ## Open questions about the spec
-- **Should closing the editor without saving copy the draft?** It does. So does an editor that
-  returns at once, such as `code` without `--wait`: the untrimmed draft is copied and its file is
-  removed. The alternative is to ask first when the draft hasn't changed.
 - **Is a calendar invitation another version of the text?** Mail programs send it as one, but it
   may hold the only mention of the time and place. So it gets an attachment's warning, as does any
   document that's sent as a version. The alternative is to trust the sender's program.

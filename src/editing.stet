@@ -5,8 +5,8 @@ import user
 import ./draft
 import ./editor
 
-// `kept` is the file that still holds her work.
-pub type Outcome = copied(words: Size) | not_copied(Reason, kept: Path?)
+// `kept` is the draft's file, if it still holds her work or her editor may yet open it.
+pub type Outcome = copied(words: Size, kept: Path?) | not_copied(Reason, kept: Path?)
 
 pub type Reason =
   | over_budget(words: Size)
@@ -52,7 +52,7 @@ pub fn edit_and_copy(text: [u8], budget: Size) -> Outcome {
     }
   }
 
-  claim if succeeds { (result is :copied(_)) == (user.any_copy returned true) }
+  claim if succeeds { (result is :copied(_, _)) == (user.any_copy returned true) }
 
   // The editor opens the text that was given, and nothing writes over it afterward.
   claim before editor.run(_, edited) {
@@ -75,32 +75,40 @@ pub fn edit_and_copy(text: [u8], budget: Size) -> Outcome {
   // Otherwise the result names it.
   claim if succeeds {
     io.remove called or every editor.run(_, file) returned _ {
-      result is :not_copied(_, some(kept)) and kept == file
+      result is :copied(_, some(kept)) | :not_copied(_, some(kept)) and kept == file
     }
   }
 
-  claim if succeeds and result is :not_copied(_, some(_)) { io.remove never called }
+  claim if succeeds and result is :copied(_, some(_)) | :not_copied(_, some(_)) {
+    io.remove never called
+  }
+
+  // A draft that's copied is kept just if it's unchanged.
+  claim if succeeds and result is :copied(_, kept) {
+    last io.read returned saved and (kept is not none) == (saved == text)
+  }
 
   command = editor.command() else return :not_copied(:no_editor, none)
   file: Path = "{io.temp_folder()}/digest-{codec.hex(Random.bytes(8))}.txt"
   io.save_private(file, text)
   has_exited_normally = editor.run(command, file)
   saved = io.read(file)
+  is_changed = saved != text
   outcome = if has_exited_normally {
-    copy_if_it_fits(saved, budget, file)
+    copy_if_it_fits(saved, is_changed, budget, file)
   } else {
-    :not_copied(:editor_failed, if saved == text { none } else { file })
+    :not_copied(:editor_failed, if is_changed { file } else { none })
   }
 
   // A file that can't be removed does no harm in the temporary folder.
-  if outcome is not :not_copied(_, some(_)) {
+  if outcome is :copied(_, none) | :not_copied(_, none) {
     io.remove(file, durable: false) catch _ {}
   }
 
   outcome
 }
 
-fn copy_if_it_fits(saved: [u8], budget: Size, file: Path) -> Outcome {
+fn copy_if_it_fits(saved: [u8], is_changed: Bool, budget: Size, file: Path) -> Outcome {
   edited = saved.utf8() else return :not_copied(:not_utf8, file)
   if edited.has(0) { return :not_copied(:not_utf8, file) }
   words = draft.count_words(edited)
@@ -109,5 +117,8 @@ fn copy_if_it_fits(saved: [u8], budget: Size, file: Path) -> Outcome {
   }
 
   if words > budget { return :not_copied(:over_budget(words), file) }
-  if user.any_copy(edited) { :copied(words) } else { :not_copied(:no_clipboard, file) }
+  if not user.any_copy(edited) { return :not_copied(:no_clipboard, file) }
+
+  // Some editors return at once, and only then open the file.
+  :copied(words, if is_changed { none } else { file })
 }

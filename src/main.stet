@@ -114,7 +114,7 @@ fn pack(file: cli.File, options: Pack) {
   // No step is left out once the one before it has worked, and success means that it was copied.
   claim after scores.apply returned _ { selection.choose called }
   claim after selection.choose returned _ { editing.edit_and_copy called }
-  claim succeeds == (editing.edit_and_copy returned :copied(_))
+  claim succeeds == (editing.edit_and_copy returned :copied(_, _))
 
   box = read_mailbox(file)
   candidates = read_scores(options.scores, box)
@@ -131,7 +131,7 @@ fn pack(file: cli.File, options: Pack) {
 }
 
 fn finish(text: [u8], budget: Budget) {
-  claim succeeds == (editing.edit_and_copy returned :copied(_))
+  claim succeeds == (editing.edit_and_copy returned :copied(_, _))
 
   // She's told by how much a draft is over, and where her edits are.
   claim every editing.edit_and_copy(_, given) returned outcome {
@@ -145,12 +145,24 @@ fn finish(text: [u8], budget: Budget) {
       }
   }
 
+  // She's also told where a draft is if it's kept after being copied.
+  claim after editing.edit_and_copy returned :copied(_, some(file)) {
+    last tell(message) returned _ and message.ends_with(shlex.quote(file.display()))
+  }
+
   outcome = editing.edit_and_copy(text, budget) catch e {
     fail Failure.not_copied("not copied: the draft's temporary file couldn't be used: {e}")
   }
 
   match outcome {
-    :copied(words) => Console.print("Copied to the clipboard: {words} of {budget} words.")
+    :copied(words, kept) => {
+      Console.print("Copied to the clipboard: {words} of {budget} words.")
+      if kept is some(file) {
+        tell(
+          "the draft wasn't changed. If your editor is still open, save it there and run: {resume_command(file, budget)}"
+        )
+      }
+    }
     :not_copied(reason, kept) =>
       fail Failure.not_copied("not copied: {explain(reason, budget)}{way_back(kept, budget)}")
   }
@@ -170,7 +182,11 @@ fn explain(reason: editing.Reason, budget: Budget) -> Text {
 
 fn way_back(kept: Path?, budget: Budget) -> Text {
   file = kept else return ""
-  "\nYour edits are kept. To carry on: digest resume --budget {budget} {shlex.quote(file.display())}"
+  "\nYour edits are kept. To carry on: {resume_command(file, budget)}"
+}
+
+fn resume_command(file: Path, budget: Budget) -> Text {
+  "digest resume --budget {budget} {shlex.quote(file.display())}"
 }
 
 fn read_mailbox(file: cli.File) -> Mailbox {

@@ -93,6 +93,13 @@ fn drafts_left() -> List<List<u8>> {
   })
 }
 
+// Returns the path of the one draft that's left.
+fn only_draft() -> Text {
+  paths = main_host().edit_disk(disk => disk.files.keys())
+  [path] = paths.filter(one => one.contains("temp/digest-")) else panic("there's just one")
+  path
+}
+
 fn unchanged_note(budget: Int, file: Str) -> Text {
   "digest: the draft wasn't changed. If your editor is still open, save it there and run: "
     + "digest resume --budget {budget} {file}\n"
@@ -157,8 +164,11 @@ test "a reader that goes away ends the tool with 141" with scenarios {
 
 test "an untouched draft that fills the budget is copied" with scenarios {
   with_tool(() => {
-    expect run_command(pack_eight)
-      == CommandResult { stdout: "{summary}Copied to the clipboard: 8 of 8 words.\n" }
+    expect run_command(pack_eight) == CommandResult {
+      stdout: "{summary}Copied to the clipboard: 8 of 8 words.\n",
+      stderr: unchanged_note(8, only_draft()),
+    }
+
     expect read_file("clipboard") == first_draft
   })
 }
@@ -260,6 +270,7 @@ test "a sheet from an earlier export shows what has come and gone" with scenario
     write_file("marks", marks + "4 0ddba11\n")
     expect run_command(pack_eight).stderr
       == "digest: marks: 0ddba11 isn't in the mailbox, so it's ignored\n"
+        + unchanged_note(8, only_draft())
 
     write_file("marks", "5 2a338f26\n9 c98d3873\n")
     expect run_command(pack_eight) == CommandResult {
@@ -399,7 +410,7 @@ test "Ctrl-C in the editor doesn't end the command" with scenarios {
     wait(1s)  // The editor is open now.
     process.signal(each(:int, :quit))
     expect process.wait_for_exit(1m) == 0
-    expect read_file("clipboard") == first_draft and drafts_left().is_empty()
+    expect read_file("clipboard") == first_draft and drafts_left() == [copy first_draft.bytes]
   })
 }
 

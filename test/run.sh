@@ -24,6 +24,7 @@ for name in xclip pbcopy; do printf '#!/bin/sh\ncat > "%s/clipboard"\n' "$PWD" >
 printf '#!/bin/sh\necho "three more words" >> "$1"\n' > fakes/add-words
 printf '#!/bin/sh\ngrep -v "three more" "$1" > "$1.new" && mv "$1.new" "$1"\n' > fakes/trim
 printf '#!/bin/sh\nprintf "caf\\351 one" > "$1"\n' > fakes/save-latin-1
+printf '#!/bin/sh\nprintf %%s "$1" > "%s/to-open"\n' "$PWD" > fakes/open-later
 chmod +x fakes/*
 unset VISUAL WAYLAND_DISPLAY
 export PATH="$PWD/fakes:$PATH" DISPLAY=:99 TMPDIR="$PWD/temp"
@@ -82,6 +83,13 @@ for visual in 'sed -i.old s/Call/Ring/' 'LC_ALL=C sed -i.old s/Call/Ring/' 'true
   expect_exit 0 env VISUAL="$visual" EDITOR=false "$PROGRAM" resume --budget 7 expected
   expect_text clipboard 'Ring 555-0142'
 done
+
+# An editor that returns at once still finds the draft when it comes to open it.
+rm temp/*
+expect_exit 0 env EDITOR=open-later "$PROGRAM" resume --budget 7 expected
+expect_text err "the draft wasn't changed"
+diff expected clipboard
+diff expected "$(cat to-open)"
 
 rm clipboard temp/*
 expect_exit 1 env EDITOR=save-latin-1 "$PROGRAM" resume --budget 7 expected
