@@ -5,8 +5,9 @@ import user
 import ./draft
 import ./editor
 
-// `kept` is the draft's file, if it still holds her work or her editor may yet open it.
-pub type Outcome = copied(words: Size, kept: Path?) | not_copied(Reason, kept: Path?)
+// `kept` is the full path of the draft's file, if it still holds her work or her editor may yet
+// open it.
+pub type Outcome = copied(words: Size, kept: Text?) | not_copied(Reason, kept: Text?)
 
 pub type Reason =
   | over_budget(words: Size)
@@ -28,7 +29,9 @@ pub fn edit_and_copy(text: [u8], budget: Size) -> Outcome {
       and is_text(copied)
       and last editor.run(_, edited) returned true
       and last io.read(file, _) returned saved
-      and file == edited
+      and last io.real_path(found) returned full_path
+      and found == file
+      and full_path == edited
       and saved == copied.bytes
   }
 
@@ -54,13 +57,24 @@ pub fn edit_and_copy(text: [u8], budget: Size) -> Outcome {
 
   claim if succeeds { (result is :copied(_, _)) == (user.any_copy returned true) }
 
-  // The editor opens the text that was given, and nothing writes over it afterward.
+  // The editor opens the text that was given, in a private file that replaced no other, and nothing
+  // writes over it afterward.
   claim before editor.run(_, edited) {
-    last io.save_private(file, written) returned _ and file == edited and written == text
+    last io.save_new_private(file, written, _) returned _
+      and written == text
+      and last io.real_path(found) returned full_path
+      and found == file
+      and full_path == edited
   }
 
-  claim before io.save_private(_, _) { not editor.run called }
-  claim never uses files except [files.read, io.save_private, io.remove, editor.run, user.any_copy]
+  claim before io.save_new_private(_, _, _) { not editor.run called }
+  claim never uses files except [
+    files.read,
+    io.save_new_private,
+    io.remove,
+    editor.run,
+    user.any_copy,
+  ]
 
   // Her file is only removed if she changed it and it was copied, if it's blank, or if it's
   // unchanged after her editor failed.
@@ -72,7 +86,7 @@ pub fn edit_and_copy(text: [u8], budget: Size) -> Outcome {
         or saved == text and editor.run returned false)
   }
 
-  // Otherwise the result names it.
+  // Otherwise the result has the path that the editor was given.
   claim if succeeds {
     io.remove called or every editor.run(_, file) returned _ {
       result is :copied(_, some(kept)) | :not_copied(_, some(kept)) and kept == file
@@ -89,18 +103,19 @@ pub fn edit_and_copy(text: [u8], budget: Size) -> Outcome {
   }
 
   command = editor.command() else return :not_copied(:no_editor, none)
-  file: Path = "{io.temp_folder()}/digest-{codec.hex(Random.bytes(8))}.txt"
-  io.save_private(file, text)
-  has_exited_normally = editor.run(command, file)
+  file: Path = "digest-{codec.hex(Random.bytes(8))}.txt"
+  io.save_new_private(file, text)
+  full_path = io.real_path(file)
+  has_exited_normally = editor.run(command, full_path)
   saved = io.read(file)
   is_changed = saved != text
   outcome = if has_exited_normally {
-    copy_if_it_fits(saved, is_changed, budget, file)
+    copy_if_it_fits(saved, is_changed, budget, full_path)
   } else {
-    :not_copied(:editor_failed, if is_changed { file } else { none })
+    :not_copied(:editor_failed, if is_changed { full_path } else { none })
   }
 
-  // A file that can't be removed does no harm in the temporary folder.
+  // A file that can't be removed is only a spare copy, and doesn't change the outcome.
   if outcome is :copied(_, none) | :not_copied(_, none) {
     io.remove(file, durable: false) catch _ {}
   }
@@ -108,7 +123,7 @@ pub fn edit_and_copy(text: [u8], budget: Size) -> Outcome {
   outcome
 }
 
-fn copy_if_it_fits(saved: [u8], is_changed: Bool, budget: Size, file: Path) -> Outcome {
+fn copy_if_it_fits(saved: [u8], is_changed: Bool, budget: Size, file: Str) -> Outcome {
   edited = saved.utf8() else return :not_copied(:not_utf8, file)
   if edited.has(0) { return :not_copied(:not_utf8, file) }
   words = draft.count_words(edited)

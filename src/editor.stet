@@ -17,13 +17,13 @@ pub fn command() -> Setting? {
 
 // Waits for the editor, and returns whether it exited normally. As in git, the command is run by
 // `sh`, so it may have arguments.
-pub fn run(editor: Setting, file: Path) -> Bool {
+pub fn run(editor: Setting, full_path: Str) -> Bool {
   options = exec.Start {
     input: :inherit,
     output: :inherit,
     error: :inherit,
     group: :inherit,
-    env: [exec.Variable { name: "APP_FILE", value: exec.path_argument(file) }],
+    env: [exec.Variable { name: "APP_FILE", value: full_path }],
     parent_death_signal: :hup,  // If this program is killed, the editor can still rescue her work.
   }
 

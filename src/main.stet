@@ -141,17 +141,17 @@ fn finish(text: [u8], budget: Budget) {
           and (if reason is :over_budget(words) {
             message.starts_with("not copied: the draft is {(words - budget).with_commas()} word")
           })
-          and (if kept is some(file) { message.ends_with(shlex.quote(file.display())) })
+          and (if kept is some(file) { message.ends_with(shlex.quote(file)) })
       }
   }
 
   // She's also told where a draft is if it's kept after being copied.
   claim after editing.edit_and_copy returned :copied(_, some(file)) {
-    last tell(message) returned _ and message.ends_with(shlex.quote(file.display()))
+    last tell(message) returned _ and message.ends_with(shlex.quote(file))
   }
 
   outcome = editing.edit_and_copy(text, budget) catch e {
-    fail Failure.not_copied("not copied: the draft's temporary file couldn't be used: {e}")
+    fail Failure.not_copied("not copied: the draft's file couldn't be used: {e}")
   }
 
   match outcome {
@@ -180,13 +180,13 @@ fn explain(reason: editing.Reason, budget: Budget) -> Text {
   }
 }
 
-fn way_back(kept: Path?, budget: Budget) -> Text {
+fn way_back(kept: Text?, budget: Budget) -> Text {
   file = kept else return ""
   "\nYour edits are kept. To carry on: {resume_command(file, budget)}"
 }
 
-fn resume_command(file: Path, budget: Budget) -> Text {
-  "digest resume --budget {budget} {shlex.quote(file.display())}"
+fn resume_command(file: Str, budget: Budget) -> Text {
+  "digest resume --budget {budget} {shlex.quote(file)}"
 }
 
 fn read_mailbox(file: cli.File) -> Mailbox {

@@ -2,8 +2,8 @@
 import io
 import tasks
 import server/scenarios {
-  CommandResult, main_host, read_file, read_file_bytes, run_command, remove_file, set_disk_fault,
-  start_command, wait, write_file,
+  CommandResult, main_host, power_loss, read_file, read_file_bytes, run_command, remove_file,
+  set_disk_fault, start_command, wait, write_file,
 }
 import ./samples { mail }
 
@@ -75,17 +75,17 @@ fn with_tool(editor: Str = "EDITOR=ed", scene: fn()) {
   scenarios.run(
     main,
     autostart: false,
-    settings: [editor, "DISPLAY=:0", "TMPDIR=temp"],
-    files: [("week.mbox", week()), ("marks", marks), ("temp/other", "")],
+    settings: [editor, "DISPLAY=:0"],
+    files: [("week.mbox", week()), ("marks", marks)],
     other_programs: desktop,
     scene,
   )
 }
 
-// Returns what each draft in the temporary folder holds.
+// Returns what each draft in the working folder holds.
 fn drafts_left() -> List<List<u8>> {
   main_host().edit_disk(disk => {
-    disk.files.filter_map((path, contents) => if path.contains("temp/digest-") {
+    disk.files.filter_map((path, contents) => if path.starts_with("digest-") {
       copy contents
     } else {
       none
@@ -93,11 +93,11 @@ fn drafts_left() -> List<List<u8>> {
   })
 }
 
-// Returns the path of the one draft that's left.
+// Returns the full path of the one draft that's left.
 fn only_draft() -> Text {
   paths = main_host().edit_disk(disk => disk.files.keys())
-  [path] = paths.filter(one => one.contains("temp/digest-")) else panic("there's just one")
-  path
+  [path] = paths.filter(one => one.starts_with("digest-")) else panic("there's just one")
+  "/here/{path}"
 }
 
 fn unchanged_note(budget: Int, file: Str) -> Text {
@@ -330,6 +330,7 @@ test "a draft that wasn't copied is kept, and can be finished later" with scenar
       stderr: "digest: not copied: {reason}\nYour edits are kept. To carry on: digest {resume}\n",
     }
 
+    expect kept == only_draft()
     expect read_file(kept) == typed and read_file("clipboard") is none
 
     remove_file(trouble)
@@ -337,6 +338,16 @@ test "a draft that wasn't copied is kept, and can be finished later" with scenar
     expect run_command(resume)
       == CommandResult { stdout: "Copied to the clipboard: 2 of 8 words.\n" }
     expect read_file("clipboard") == "Trimmed now\n"
+  })
+}
+
+test "a refused draft is in the working folder, and outlasts a power cut" with scenarios {
+  with_tool(() => {
+    write_file("kept", first_draft)
+    ran = run_command("resume kept -b 7")
+    power_loss()
+    expect ran.stderr.ends_with("digest resume --budget 7 {only_draft()}\n")
+    expect drafts_left() == [copy first_draft.bytes]
   })
 }
 
@@ -465,8 +476,8 @@ test "no crash or failing disk loses what she has saved" with scenarios {
   scenarios.run(
     main,
     autostart: false,
-    settings: ["EDITOR=ed", "DISPLAY=:0", "TMPDIR=temp"],
-    files: [("kept", "Before"), ("typed", typed), ("temp/other", "")],
+    settings: ["EDITOR=ed", "DISPLAY=:0"],
+    files: [("kept", "Before"), ("typed", typed)],
     other_programs: unreliable_desktop,
     () => {
       ran = simulate(() => run_command("resume kept -b 2"))
@@ -480,12 +491,15 @@ test "no crash or failing disk loses what she has saved" with scenarios {
   )
 }
 
-test "a temporary folder that can't be used is reported" with scenarios {
+test "if the draft's file can't be made, she's told why and no editor opens" with scenarios {
   with_tool(() => {
+    write_file("typed", "My edits")
     set_disk_fault(:full)
     ran = run_command(pack_eight)
     expect ran.exit_code == 1 and read_file("clipboard") is none
-    expect ran.stderr.starts_with("digest: not copied: the draft's temporary file couldn't be used")
+    expect ran.stderr.starts_with("digest: not copied: the draft's file couldn't be used: ")
+    expect ran.stderr.ends_with("the disk is full\n")
+    expect read_file("has-saved") is none and drafts_left().is_empty()
   })
 }
 

@@ -6,7 +6,7 @@ mkdir fakes
 for name in xclip pbcopy; do printf '#!/bin/sh\ncat > /dev/null\n' > "fakes/$name"; done
 chmod +x fakes/*
 unset VISUAL WAYLAND_DISPLAY
-export PATH="$PWD/fakes:$PATH" DISPLAY=:99 TMPDIR="$PWD" EDITOR=true
+export PATH="$PWD/fakes:$PATH" DISPLAY=:99 EDITOR=true
 
 # Prints COUNT messages in SECTIONS sections, with from 1 to LONGEST words each.
 messages() {

@@ -19,7 +19,7 @@ expect_text() {
 }
 
 # Stand-ins for the clipboard and the editor, so that the real ones are left alone.
-mkdir fakes temp
+mkdir fakes
 for name in xclip pbcopy; do printf '#!/bin/sh\ncat > "%s/clipboard"\n' "$PWD" > "fakes/$name"; done
 printf '#!/bin/sh\necho "three more words" >> "$1"\n' > fakes/add-words
 printf '#!/bin/sh\ngrep -v "three more" "$1" > "$1.new" && mv "$1.new" "$1"\n' > fakes/trim
@@ -27,7 +27,7 @@ printf '#!/bin/sh\nprintf "caf\\351 one" > "$1"\n' > fakes/save-latin-1
 printf '#!/bin/sh\nprintf %%s "$1" > "%s/to-open"\n' "$PWD" > fakes/open-later
 chmod +x fakes/*
 unset VISUAL WAYLAND_DISPLAY
-export PATH="$PWD/fakes:$PATH" DISPLAY=:99 TMPDIR="$PWD/temp"
+export PATH="$PWD/fakes:$PATH" DISPLAY=:99
 
 cat > week.mbox <<'END'
 From ann@example.org Mon Jan  4 09:00:00 2027
@@ -73,7 +73,7 @@ expect_exit 1 env EDITOR=add-words "$PROGRAM" pack week.mbox --scores scores --b
 expect_text err '2 words over budget (9 of 7)'
 [ ! -e clipboard ] || { echo "a draft that's over budget was copied"; exit 1; }
 
-expect_exit 0 env EDITOR=trim "$PROGRAM" resume --budget 7 temp/digest-*.txt
+expect_exit 0 env EDITOR=trim "$PROGRAM" resume --budget 7 digest-*.txt
 expect_text out 'Copied to the clipboard: 6 of 7 words.'
 diff expected clipboard
 
@@ -85,25 +85,42 @@ for visual in 'sed -i.old s/Call/Ring/' 'LC_ALL=C sed -i.old s/Call/Ring/' 'true
 done
 
 # An editor that returns at once still finds the draft when it comes to open it.
-rm temp/*
+rm digest-*.txt
 expect_exit 0 env EDITOR=open-later "$PROGRAM" resume --budget 7 expected
 expect_text err "the draft wasn't changed"
 diff expected clipboard
 diff expected "$(cat to-open)"
 
-rm clipboard temp/*
+rm clipboard digest-*.txt
 expect_exit 1 env EDITOR=save-latin-1 "$PROGRAM" resume --budget 7 expected
 expect_text err 'has to be saved as UTF-8'
 [ ! -e clipboard ] || { echo "a draft in Latin-1 was copied"; exit 1; }
-printf 'caf\351 one' | cmp - temp/digest-*.txt
+printf 'caf\351 one' | cmp - digest-*.txt
 
-# The command that it prints for carrying on works as it stands, whatever the folder is called.
+# The draft is private, and in the folder where the command was run. Both commands that it prints for
+# carrying on work as they stand from another folder, whatever that one is called.
 ln -s "$PROGRAM" fakes/digest
 for folder in "my drafts" "Ann's" 'a$b;c'; do
   mkdir "$folder"
-  expect_exit 1 env TMPDIR="$PWD/$folder" EDITOR=add-words "$PROGRAM" resume --budget 7 expected
-  expect_exit 0 env EDITOR=trim sh -c "$(sed -n 's/.*To carry on: //p' err)"
+  (cd "$folder" && expect_exit 1 env EDITOR=add-words "$PROGRAM" resume --budget 7 ../expected)
+  ls -l "$folder"/digest-????????????????.txt > listing
+  expect_text listing '-rw-------'
+  expect_exit 0 env EDITOR=trim sh -c "$(sed -n 's/.*To carry on: //p' "$folder/err")"
+
+  (cd "$folder" && expect_exit 0 env EDITOR=true "$PROGRAM" resume --budget 7 ../expected)
+  expect_exit 0 env EDITOR=true sh -c "$(sed -n 's/.* and run: //p' "$folder/err")"
 done
+
+# The editor gets the full path too, so it may change its folder.
+expect_exit 0 env EDITOR='cd fakes && sed -i.old s/Call/Dial/' "$PROGRAM" resume --budget 7 expected
+expect_text clipboard 'Dial 555-0142'
+
+# No editor opens if the draft's file can't be made, as in a folder that has been removed.
+rm to-open
+mkdir gone
+expect_exit 1 env EDITOR=open-later sh -c 'cd gone && rmdir ../gone && exec digest resume -b 7 "$0"' "$PWD/expected"
+expect_text err 'no such file or folder'
+[ ! -e to-open ] || { echo "an editor was opened with no draft"; exit 1; }
 
 expect_exit 2 "$PROGRAM" list missing
 expect_text err 'no such file or folder'
