@@ -16,6 +16,49 @@ test "submissions are counted, and grouped by section whatever its case" {
   expect box.warnings.is_empty()
 }
 
+test "a section's name matches in any case, beyond ASCII too" {
+  box = mailbox_of([
+    mail("=?utf-8?q?=5B=C3=89v=C3=A9nements=5D?= Fair", "Saturday at ten"),
+    mail("[Council] Vote", "Passed 5-2"),
+    mail("=?utf-8?q?=5B=C3=89V=C3=89NEMENTS=5D?= Choir", "Fridays at 7:30"),
+  ])
+
+  expect box.submissions.map(
+    one => "{one.id} {one.words} [{box.section_names[one.section]}] {one.title}"
+  )
+    == [
+      "1bc0f96c 3 [Événements] Fair",
+      "cea67f5c 3 [Événements] Choir",
+      "ae54ec71 2 [Council] Vote",
+    ]
+}
+
+// Each name is written out in both cases, so that no library decides what matches.
+table Name   | lower: Str   | upper: Str {
+  accented   | "événements" | "ÉVÉNEMENTS"
+  unaccented | "evenements" | "EVENEMENTS"
+  greek      | "νέα"        | "ΝΈΑ"
+  russian    | "новости"    | "НОВОСТИ"
+}
+
+// Each bit of `capitals` gives the case of one letter.
+data Spelling { name: Name, capitals: u16 }
+
+fn Spelling.text(self) -> Text {
+  upper = @name.upper.char_list()
+  var text = ""
+  for at, c in @name.lower.char_list() {
+    text.push_char(if ((@capitals >> at) & 1) == 1 { upper[at] } else { c })
+  }
+
+  text
+}
+
+test "two items share a section just if its name differs only in case" (a: Spelling, b: Spelling) {
+  box = mailbox_of([mail("[{a.text()}] Fair", "Come along"), mail("[{b.text()}] Choir", "Sing")])
+  expect box.section_names == if a.name == b.name { [a.text()] } else { [a.text(), b.text()] }
+}
+
 test "every message that's left out or damaged gets a warning" {
   box = mailbox_of([
     mail("[Events] Fair", "Come along"),
