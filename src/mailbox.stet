@@ -131,7 +131,12 @@ fn Collector.add(edit self, take message: mbox.Message) {
   if has_message_inside(message.bytes) { box.warn(number, heading, :may_hide_another) }
   if is_folder_data { return box.warn(number, heading, :left_out(:folder_data)) }
   if flags.standard.has(:deleted) { return box.warn(number, heading, :left_out(:deleted)) }
-  for name in content.unread { box.warn(number, heading, :unread_attachment(name)) }
+  for name in content.unread {
+    invariant accounted_for(box) == number - 1 and is_well_formed(box)
+
+    box.warn(number, heading, :unread_attachment(name))
+  }
+
   if word_count == 0 { return box.warn(number, heading, :left_out(:no_text)) }
   if @message_by_digest.get(digest) is some(earlier) {
     return box.warn(number, heading, :left_out(:repeats(earlier)))
