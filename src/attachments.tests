@@ -49,3 +49,9 @@ test "a file gets a warning however deeply it's nested" {
   for _ in 0..depth { message = multipart("mixed", [message]) }
   expect unread_in(message) == [name]
 }
+
+test "HTML that has the only words of a notice is an attachment, if a footer is read in its place" {
+  (page, names) = each(("<p>Lost cat</p>", "text/html"), ("<div><br></div>", ""))
+  notice = multipart("alternative", [plain(""), leaf("text/html", page)])
+  expect unread_in(multipart("mixed", [notice, plain("List footer")])).join(", ") == names
+}
