@@ -358,6 +358,7 @@ type Shape =
   | single(Kind, Naming)
   | group(Grouping, first: Shape, rest: List<Shape>)
   | versions(Grouping, files: List<Kind>)
+  | only_in_html
   | forward(Shape)
 
 // `word` is in this part alone, and `label` is what a warning would call it.
@@ -381,6 +382,10 @@ fn Shape.sent(self, edit documents: List<Document>) -> Text {
       beside = files.map(kind => Shape.single(kind, :by_both).sent(edit documents))
       page = multipart(grouping.name, [leaf("text/html", "Hello")] + beside)
       multipart("alternative", [plain("Hello"), leaf("text/enriched", "Hello"), page])
+    }
+    :only_in_html => {
+      documents.push(Document { word, label: "text/html" })
+      multipart("alternative", [plain(""), leaf("text/html", word)])
     }
     :forward(inside) => {
       documents.push(Document { word, label: "message/rfc822" })
