@@ -42,7 +42,8 @@
 - An attached message is one attachment, whatever is inside it. So is whatever is nested more than
   100 parts deep. An attachment's name is put on one line as a subject is, and keeps any slashes.
 - Another version of the text is one that's sent as an alternative to it, isn't marked as an
-  attachment, and is plain text, HTML, or formatted text with no file name.
+  attachment, and is plain text, HTML, or formatted text with no file name. But HTML with words
+  whose plain version has none is an attachment, if other text such as a footer is read instead.
 - Control characters and runs of blank lines are removed from bodies, and flowed lines are rejoined.
 - A heading has its mark, `===` or `---`, at both ends and none between, so text that's joined to one
   is counted. In a section's name or a title, a run of three or more `-` or `=` is shortened to two.

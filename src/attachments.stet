@@ -2,13 +2,23 @@
 import extra/mime
 import ./subject
 
-// Returns a name for each, in the message's order. `text_parts` are the parts that were read.
-pub fn unread(message: mime.Part, text_parts: [mime.Part]) -> List<Text> {
+// Returns a name for each, in the message's order. `text_parts` are the parts that were read, and
+// `sole_versions` are those that no other version can stand in for.
+pub fn unread(
+  message: mime.Part,
+  text_parts: [mime.Part],
+  sole_versions: [mime.Part],
+) -> List<Text> {
+  read_starts = text_parts.map(part => part.start).sorted()
+  versions = Set.of(version_starts(message))
+
   // The library lists some of the text too: what has a file name, or is neither plain nor HTML.
-  text_starts = (text_parts.map(part => part.start) + version_starts(message)).sorted()
-  message.attachments()
-    .filter(part => not is_picture_or_signature(part) and not holds_any(part, text_starts))
-    .map(part => file_name(part.headers) else part.headers.content_type())
+  var parts = message.attachments().filter(part => not versions.has(part.start))
+  parts.extend(sole_versions)
+  parts.retain(part => not is_picture_or_signature(part) and not holds_any(part, read_starts))
+  parts.sort_by(part => part.start)
+  parts.dedup_by(part => part.start)
+  parts.map(part => file_name(part.headers) else part.headers.content_type())
 }
 
 fn is_picture_or_signature(part: mime.Part) -> Bool {

@@ -31,8 +31,24 @@ fn version_of(message: mime.Part, preferred_type: Str) -> Body {
     pieces.push(piece)
   }
 
-  unread = attachments.unread(message, parts)
+  unread = attachments.unread(message, parts, only_in_html(message))
   Body { text: pieces.join("\n\n"), is_damaged, is_from_html, unread }
+}
+
+// Returns the HTML that has words where its plain version has none. It isn't read if there's other
+// plain text, such as a list's footer.
+fn only_in_html(part: mime.Part) -> List<mime.Part> {
+  if not part.is_multipart { return [] }
+  if part.headers.content_type() != "multipart/alternative" {
+    return part.parts.flat_map(only_in_html)
+  }
+
+  if part.body_parts("text/plain").any(has_words) { return [] }
+  part.body_parts("text/html").filter(has_words)
+}
+
+fn has_words(part: mime.Part) -> Bool {
+  words.count(plain_text(part.headers, part.text_lossy())) > 0
 }
 
 fn plain_text(headers: mime.Headers, decoded: Str) -> Text {
