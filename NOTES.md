@@ -1,9 +1,8 @@
 # Notes
 
 ## Open questions about the spec
-- **Is a calendar invitation another version of the text?** Mail programs send it as one, but it
-  may hold the only mention of the time and place. So it gets an attachment's warning, as does any
-  document that's sent as a version. The alternative is to trust the sender's program.
+- **Is a `@@` line with no heading a bad line?** It's taken as a changed heading, and read as an
+  empty subject is, so the item becomes `[Other] Untitled`. The alternative is to refuse it.
 
 ## Rules that must always hold
 1. The items picked for me never add up to more words than my budget.
@@ -18,17 +17,34 @@
 8. I'm told of every document or message attached to a submission that the digest doesn't read.
 9. A draft's file is only removed if I changed it and it was copied, if it's blank, or if it's
    unchanged after my editor failed.
+10. A worksheet that I only score gives the same draft as the short sheet with those scores,
+    whatever senders put in their names, subjects and text.
+11. Each item in the draft has the text that I left on the worksheet, and the choice is the best for
+    those words.
+12. Packing never changes my worksheet or my mailbox.
+13. A preview opens no editor, makes no file and copies nothing.
 
 ## Other rules
 - Between selections with the same score, the one with fewer words wins. So an item that scores 0
   only gets in to represent its section.
-- Sections are in the order of their first message, and a section's items in the mailbox's order.
+- With the short sheet, sections are in the order of their first message, and a section's items in
+  the mailbox's order.
 - `Re[2]:` and `[Fwd: …]` are read as `Re:` and `Fwd:` are. Zero-width spaces and soft hyphens are
   removed from subjects.
 - Every item needs a score or `skip`. Otherwise there's no draft, and the missing lines are printed.
 - A skipped item isn't a submission, so a section whose items are all skipped needs no place.
 - A score's id comes from the item's section, title and text, so a sheet outlasts a new export. An
   id that's no longer in the mailbox gets a warning.
+- On a worksheet, a line of text that begins with `@@`, after any spaces, is printed with one more
+  space in front, and loses one when it's read. A tab or a no-break space isn't such a space.
+- The parts of a `@@` line are set apart by spaces, so `@@5` is a bad line. `skip` may be in any
+  case, but `new` is an id, and is in lower case.
+- A heading that differs only in its spacing is unchanged, and keeps the item's section and title
+  even if it would read otherwise as a subject.
+- An item whose id isn't in the mailbox needs no score or words, and doesn't place or spell a
+  section. Its `@@` line still has to be a good one, with an id that isn't repeated.
+- A From header that's blank counts as none. Mail that repeats an earlier message has that one's
+  sender.
 - A message is left out, with a warning, if it has no words, is marked as deleted, repeats an
   earlier one's section, title and text, or is the folder data that Dovecot and Alpine put first.
 - A damaged message is kept, with a warning. So is one that may have another inside it (a From line
@@ -44,7 +60,9 @@
 - Another version of the text is one that's sent as an alternative to it, isn't marked as an
   attachment, and is plain text, HTML, or formatted text with no file name. But HTML with words
   whose plain version has none is an attachment, if other text such as a footer is read instead.
-- Control characters and runs of blank lines are removed from bodies, and flowed lines are rejoined.
+  A calendar invitation is always an attachment.
+- Control characters and runs of blank lines are removed from bodies and from a worksheet's text.
+  Flowed lines in mail are rejoined.
 - A heading has its mark, `===` or `---`, at both ends and none between, so text that's joined to one
   is counted. In a section's name or a title, a run of three or more `-` or `=` is shortened to two.
 - A body line whose first word is a mark is indented by a space, so that it's still counted.
