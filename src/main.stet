@@ -20,6 +20,7 @@ type Command =
 data Pack {
   budget: Budget,    // the most words that the digest may have
   scores: cli.File,  // the score sheet, filled in
+  preview: Bool,     // only print the summary and the draft
 }
 
 data Resume {
@@ -111,10 +112,20 @@ fn pack(file: cli.File, options: Pack) {
       }
   }
 
-  // No step is left out once the one before it has worked, and success means that it was copied.
+  // No step is left out once the one before it has worked, and success means that it was copied,
+  // unless it's a preview.
   claim after scores.apply returned _ { selection.choose called }
-  claim after selection.choose returned _ { editing.edit_and_copy called }
-  claim succeeds == (editing.edit_and_copy returned :copied(_, _))
+  claim options.preview or after selection.choose returned _ { editing.edit_and_copy called }
+  claim options.preview or succeeds == (editing.edit_and_copy returned :copied(_, _))
+
+  // A preview succeeds just if there's a draft. It opens no editor, makes no file and copies
+  // nothing.
+  claim if options.preview {
+    succeeds == (selection.choose returned _) and editing.edit_and_copy never called
+  }
+
+  claim never uses files except [files.read, editing.edit_and_copy]
+  claim never uses programs except [editing.edit_and_copy]
 
   box = read_mailbox(file)
   candidates = read_scores(options.scores, box)
@@ -127,7 +138,12 @@ fn pack(file: cli.File, options: Pack) {
   }
 
   Console.print(selection.summary(box.section_names, candidates, chosen, options.budget))
-  finish(draft.compose(box.section_names, chosen.map(one => one.submission)), options.budget)
+  text = draft.compose(box.section_names, chosen.map(one => one.submission))
+  if options.preview {
+    Console.print("\n{text.trim_suffix("\n")}")
+  } else {
+    finish(text, options.budget)
+  }
 }
 
 fn finish(text: [u8], budget: Budget) {

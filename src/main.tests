@@ -93,6 +93,10 @@ fn drafts_left() -> List<List<u8>> {
   })
 }
 
+fn all_files() -> List<(Text, List<u8>)> {
+  main_host().edit_disk(disk => disk.files.map((path, contents) => (copy path, copy contents)))
+}
+
 // Returns the full path of the one draft that's left.
 fn only_draft() -> Text {
   paths = main_host().edit_disk(disk => disk.files.keys())
@@ -247,6 +251,16 @@ test "a section that's too long for the budget is shown as left out" with scenar
   })
 }
 
+test "a preview prints the summary and the draft, and touches nothing" with scenarios {
+  with_tool(each("EDITOR=ed", "EDITOR="), () => {
+    write_file("typed", "The editor would save this")
+    before = all_files()
+    expect run_command("{pack_eight} --preview")
+      == CommandResult { stdout: "{summary}\n{first_draft}" }
+    expect all_files() == before
+  })
+}
+
 test "there's no draft when the rules can't be met" with scenarios {
   (arguments, reason) = each(
     (
@@ -259,7 +273,7 @@ test "there's no draft when the rules can't be met" with scenarios {
 
   with_tool(() => {
     write_file("skips", "skip 2a338f26\nskip c98d3873\nskip 78d5eb2c\n")
-    expect run_command("pack week.mbox {arguments}")
+    expect run_command("pack week.mbox {arguments}{each("", " --preview")}")
       == CommandResult { exit_code: 1, stderr: "digest: {reason}\n" }
     expect read_file("clipboard") is none
   })
