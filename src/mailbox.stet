@@ -11,7 +11,14 @@ import ./words
 
 // `id` comes from the submission's own text and not from its place in the file, so scores still go
 // with the right items after the mailbox is exported again.
-pub data Submission { id: Text, section: Size, title: Text, body: Text, words: Size }
+pub data Submission {
+  id: Text,
+  section: Size,
+  title: Text,
+  body: Text,
+  words: Size,
+  sender: Text? = none,
+}
 
 // A submission's `section` is a position in `section_names`, and the submissions are sorted by it.
 // Otherwise, sections and submissions are both in the order that they arrived.
@@ -19,6 +26,11 @@ pub data Mailbox {
   section_names: List<Text> = [],
   submissions: List<Submission> = [],
   warnings: List<Warning> = [],
+}
+
+// How a sheet names a submission.
+pub fn Mailbox.heading(self, submission: Submission) -> Text {
+  "[{@section_names[submission.section]}] {submission.title}"
 }
 
 // `message` is its place in the file, counting from 1.
@@ -154,7 +166,13 @@ fn Collector.add(edit self, take message: mbox.Message) {
     title: heading.title,
     body: content.text,
     words: word_count,
+    sender: sender_of(root.headers),
   })
+}
+
+fn sender_of(headers: mime.Headers) -> Text? {
+  sender = subject.one_line(try headers.get_text("from"))
+  if sender.is_blank() { none } else { sender }
 }
 
 // Looks for a From line with a header below it. The reader passes over one that has an unusual

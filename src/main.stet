@@ -10,12 +10,17 @@ import ./editor
 import ./mailbox { Mailbox }
 import ./scores { Candidate }
 import ./selection
+import ./worksheet
 
 // Packs a week's submissions into a newsletter digest that fits a word budget.
 type Command =
-  | list(mailbox: cli.File)          // print a score sheet with a line for each submission
-  | pack(mailbox: cli.File, Pack)    // choose the best items, edit the draft and copy it
-  | resume(draft: cli.File, Resume)  // edit a draft that wasn't copied, and copy it
+  | list(mailbox: cli.File, Listing)  // print a score sheet with a line for each submission
+  | pack(mailbox: cli.File, Pack)     // choose the best items, edit the draft and copy it
+  | resume(draft: cli.File, Resume)   // edit a draft that wasn't copied, and copy it
+
+data Listing {
+  text: Bool,  // print a worksheet, which has each submission's text to edit
+}
 
 data Pack {
   budget: Budget,    // the most words that the digest may have
@@ -58,7 +63,7 @@ fn run(command: Command) {
   // Whatever the command, the clipboard only gets a draft that's within the budget that she gave.
   claim before user.any_copy(copied) {
     match command {
-      :list(_) => false
+      :list(_, _) => false
       :pack(_, options) => draft.count_words(copied) <= options.budget
       :resume(_, options) => draft.count_words(copied) <= options.budget
     }
@@ -76,10 +81,16 @@ fn run(command: Command) {
   claim never uses programs except [editor.run, user.any_copy]
 
   match command {
-    :list(file) => Console.print(scores.blank_sheet(read_mailbox(file)).trim_end())
+    :list(file, options) => list(file, options)
     :pack(file, options) => pack(file, options)
     :resume(file, options) => finish(read_draft(file), options.budget)
   }
+}
+
+fn list(file: cli.File, options: Listing) {
+  box = read_mailbox(file)
+  sheet = if options.text { worksheet.blank_sheet(box) } else { scores.blank_sheet(box) }
+  Console.print(sheet.trim_end())
 }
 
 fn pack(file: cli.File, options: Pack) {

@@ -122,6 +122,32 @@ test "list prints a score sheet" with scenarios {
   })
 }
 
+test "list --text prints a worksheet, with the same warnings" with scenarios {
+  sheet = """
+    # Replace each ? with a whole number (higher is better), or with skip.
+
+    @@ ? 2a338f26 [Events] Bake sale
+    @@# 4 words
+    Home-made cakes from $2.50
+
+    @@ ? c98d3873 [Events] Choir
+    @@# 6 words
+    We sing at 7:30 on Friday
+
+    @@ ? 78d5eb2c [Lost pets] Tabby
+    @@# 2 words
+    Call 555-0142
+
+    """
+  with_tool(() => {
+    write_file("more.mbox", week() + mail("[Pets] Photo", ""))
+    expect run_command("list --text more.mbox") == CommandResult {
+      stdout: sheet,
+      stderr: "digest: message 4 ([Pets] Photo) is left out: it has no text\n",
+    }
+  })
+}
+
 test "warnings about the mail stay out of the sheet" with scenarios {
   with_tool(() => {
     write_file("more.mbox", week() + mail("[Pets] Photo", ""))

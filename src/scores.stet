@@ -3,7 +3,7 @@ import unicode
 import ./mailbox { Mailbox, Submission }
 import ./packing { Score }
 
-const instructions = "# Replace each ? with a whole number (higher is better), or with skip.\n"
+pub const instructions = "# Replace each ? with a whole number (higher is better), or with skip.\n"
 
 pub fn blank_sheet(box: Mailbox) -> Text { instructions + blank_lines(box, box.submissions) }
 
@@ -12,7 +12,7 @@ fn blank_lines(box: Mailbox, submissions: [Submission]) -> Text {
     "?",
     submission.id,
     submission.words.with_noun("word", "words"),
-    "[{box.section_names[submission.section]}] {submission.title}",
+    box.heading(submission),
   ])
 
   unicode.format_table(rows, [:left, :left, :right])
