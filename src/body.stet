@@ -147,7 +147,7 @@ fn add_break(edit text: Text, tag: Str) {
 
 // Ends lines with LF, and removes control characters, spaces at the ends of lines and extra blank
 // lines. The text is going to an editor in a terminal, and then into other people's mail.
-fn tidy(text: Str) -> Text {
+pub fn tidy(text: Str) -> Text {
   var printable = ""
   for c in text.replace("\r\n", "\n").chars {
     if c == '\t' or unicode.category(c) is not :control {

@@ -8,7 +8,7 @@ import ./draft
 import ./editing
 import ./editor
 import ./mailbox { Mailbox }
-import ./scores { Candidate }
+import ./scores { Scored }
 import ./selection
 import ./worksheet
 
@@ -24,7 +24,7 @@ data Listing {
 
 data Pack {
   budget: Budget,    // the most words that the digest may have
-  scores: cli.File,  // the score sheet, filled in
+  scores: cli.File,  // the score sheet or the worksheet, filled in
   preview: Bool,     // only print the summary and the draft
 }
 
@@ -95,10 +95,8 @@ fn list(file: cli.File, options: Listing) {
 
 fn pack(file: cli.File, options: Pack) {
   // The choice is made with her budget, from all that her sheet scored in this mailbox.
-  claim before scores.apply(sheet, scored_box) {
-    last io.read_text(path, _) returned text
-      and path == options.scores.path()
-      and sheet == text
+  claim before read_scores(sheet, scored_box) {
+    identical(sheet, options.scores)
       and last read_mailbox(source) returned box
       and identical(source, file)
       and scored_box == box
@@ -106,7 +104,7 @@ fn pack(file: cli.File, options: Pack) {
 
   claim before selection.choose(candidates, budget) {
     budget == options.budget
-      and last scores.apply returned scored
+      and last read_scores returned scored
       and candidates == scored.candidates
   }
 
@@ -114,9 +112,9 @@ fn pack(file: cli.File, options: Pack) {
   // words, and so is within the budget.
   claim before editing.edit_and_copy(text, budget) {
     budget == options.budget
-      and last read_mailbox returned box
+      and last read_scores returned scored
       and last selection.choose returned chosen
-      and draft.shows(text, box.section_names, chosen.map(one => one.submission))
+      and draft.shows(text, scored.section_names, chosen.map(one => one.submission))
       and text.utf8() is some(untouched)
       and if draft.count_words(untouched) returns words {
         words == chosen.sum(one => one.submission.words) and words <= budget
@@ -125,7 +123,7 @@ fn pack(file: cli.File, options: Pack) {
 
   // No step is left out once the one before it has worked, and success means that it was copied,
   // unless it's a preview.
-  claim after scores.apply returned _ { selection.choose called }
+  claim after read_scores returned _ { selection.choose called }
   claim options.preview or after selection.choose returned _ { editing.edit_and_copy called }
   claim options.preview or succeeds == (editing.edit_and_copy returned :copied(_, _))
 
@@ -139,7 +137,7 @@ fn pack(file: cli.File, options: Pack) {
   claim never uses programs except [editing.edit_and_copy]
 
   box = read_mailbox(file)
-  candidates = read_scores(options.scores, box)
+  Scored { section_names, candidates, .. } = read_scores(options.scores, box)
   chosen = selection.choose(candidates, options.budget) catch e {
     fail Failure.not_copied(match e {
       :nothing_to_pack => "there are no submissions to choose from"
@@ -148,8 +146,8 @@ fn pack(file: cli.File, options: Pack) {
     })
   }
 
-  Console.print(selection.summary(box.section_names, candidates, chosen, options.budget))
-  text = draft.compose(box.section_names, chosen.map(one => one.submission))
+  Console.print(selection.summary(section_names, candidates, chosen, options.budget))
+  text = draft.compose(section_names, chosen.map(one => one.submission))
   if options.preview {
     Console.print("\n{text.trim_suffix("\n")}")
   } else {
@@ -235,14 +233,33 @@ fn read_mailbox(file: cli.File) -> Mailbox {
   box
 }
 
-fn read_scores(file: cli.File, box: Mailbox) -> List<Candidate> {
+fn read_scores(file: cli.File, box: Mailbox) -> Scored {
+  // The result is all that her sheet scored, read as the kind of sheet that it is.
+  claim if succeeds {
+    last io.read_text(path, _) returned sheet
+      and path == file.path()
+      and if worksheet.is_worksheet(sheet) {
+        worksheet.apply(sheet, box) returns whole and result == whole
+      } else {
+        scores.apply(sheet, box) returns whole and result == whole
+      }
+  }
+
+  // A sheet that's accepted isn't refused here.
+  claim if scores.apply returned _ or worksheet.apply returned _ { succeeds }
+
   sheet = io.read_text(file.path()) catch e { fail Failure.bad_input("{e}") }
-  scored = scores.apply(sheet, box) catch e { fail Failure.bad_input("{file.text()}: {e}") }
+  scored = if worksheet.is_worksheet(sheet) {
+    worksheet.apply(sheet, box) catch e { fail Failure.bad_input("{file.text()}: {e}") }
+  } else {
+    scores.apply(sheet, box) catch e { fail Failure.bad_input("{file.text()}: {e}") }
+  }
+
   for id in scored.unknown_ids {
     tell("{file.text()}: {id} isn't in the mailbox, so it's ignored")
   }
 
-  scored.candidates
+  scored
 }
 
 // It may be in any encoding, since she may have come back to save it as UTF-8.

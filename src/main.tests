@@ -627,3 +627,171 @@ test "from the mailbox to the clipboard, the digest is the best that's allowed" 
       == "Copied to the clipboard: {chosen.sum(at => sent[at].words)} of {budget} words."
   })
 }
+
+fn preview(messages: [Text], sheet: Str, budget: Int) -> CommandResult {
+  write_file("mail", messages.join(""))
+  write_file("sheet", sheet)
+  run_command("pack mail --scores sheet --budget {budget} --preview")
+}
+
+test "what she trims on a worksheet makes room, and a section that now fits is owed a place"
+    with scenarios {
+  messages = [
+    mail(
+      "[Events] Bake sale",
+      "Hello, could you print this please?\n\nCakes on Saturday at ten.\n\nMany thanks, Ann",
+    ),
+    mail("[Events] Choir", "New voices welcome on Fridays."),
+    mail(
+      "[Council] Footbridge",
+      "The council met on Monday and, after a long talk about the cost, voted 5-2 to mend the footbridge.",
+    ),
+  ]
+
+  sheet = """
+    # Replace each ? with a whole number (higher is better), or with skip.
+
+    @@ 6 4da39b69 [Events] Bake sale
+    @@# 14 words, from ann@example.org
+
+    Cakes on Saturday at ten.
+
+
+    @@ 4 a74d6d11 [Events] Choir
+    @@# 5 words, from dee@example.org
+    New voices welcome on Fridays.
+
+    @@ 1 a53bee32 [Council] Footbridge
+    @@# 19 words, from clerk@example.org
+    The footbridge will be mended.
+
+    """
+
+  untrimmed = """
+    in        score 6  14 words  [Events] Bake sale
+    out       score 4   5 words  [Events] Choir
+    too long  score 1  19 words  [Council] Footbridge
+    Chose 1 of 3: 14 of 16 words, with a score of 6.
+
+    === Events ===
+
+    --- Bake sale ---
+
+    Hello, could you print this please?
+
+    Cakes on Saturday at ten.
+
+    Many thanks, Ann
+
+    """
+
+  trimmed = """
+    in  score 6  5 words  [Events] Bake sale
+    in  score 4  5 words  [Events] Choir
+    in  score 1  5 words  [Council] Footbridge
+    Chose 3 of 3: 15 of 16 words, with a score of 11.
+
+    === Events ===
+
+    --- Bake sale ---
+
+    Cakes on Saturday at ten.
+
+    --- Choir ---
+
+    New voices welcome on Fridays.
+
+    === Council ===
+
+    --- Footbridge ---
+
+    The footbridge will be mended.
+
+    """
+
+  with_tool(() => {
+    expect preview(messages, "6 4da39b69\n4 a74d6d11\n1 a53bee32\n", 16)
+      == CommandResult { stdout: untrimmed }
+    expect preview(messages, sheet, 16) == CommandResult { stdout: trimmed }
+  })
+}
+
+test "a worksheet moves and retitles items, and orders and spells the sections" with scenarios {
+  messages = [
+    mail("[Events] Fair", "Saturday at ten."),
+    mail("Reminder: quiz", "Quiz night is Tuesday."),
+    mail("[Lost pet] Tabby", "Call 555-0142."),
+    mail("[Lost pets] Spaniel", "Found, thank you."),
+  ]
+
+  sheet = """
+    @@ 9 00000000 [Letters] Withdrawn
+    Not to be printed.
+    @@ skip 584db316 [Lost pets] Spaniel
+    @@ 1 e2d2b1e3 Events: Quiz night
+    Quiz night is Tuesday.
+    @@ 7 1e6ee32d [EVENTS] Fair
+    Saturday at ten.
+    @@ 2 dfc991ca [lost pets] Grey tabby
+    Call 555-0142.
+
+    """
+
+  stdout = """
+    in   score 2  2 words  [Lost pets] Grey tabby
+    out  score 1  4 words  [Events] Quiz night
+    in   score 7  3 words  [Events] Fair
+    Chose 2 of 3: 5 of 7 words, with a score of 9.
+
+    === Lost pets ===
+
+    --- Grey tabby ---
+
+    Call 555-0142.
+
+    === Events ===
+
+    --- Fair ---
+
+    Saturday at ten.
+
+    """
+
+  stderr = "digest: sheet: 00000000 isn't in the mailbox, so it's ignored\n"
+  with_tool(() => {
+    expect preview(messages, sheet, 7) == CommandResult { stdout, stderr }
+  })
+}
+
+test "a worksheet that's refused gives no draft, and says what to mend" with scenarios {
+  messages = [
+    mail("[Events] Fair", "Saturday at ten."),
+    mail("[Letters] Parking", "We need more of it."),
+  ]
+  fair = "# Mine\n\n@@ 5 1e6ee32d [Events] Fair\nSaturday at ten.\n\n"
+  unscored = "these items need a score, or skip:\n@@ ? 1e6ee32d [Events] Fair"
+  missing = "these items aren't on the worksheet, so paste them in:\n\n"
+    + "@@ ? 133436e9 [Letters] Parking\n@@# 5 words\nWe need more of it."
+
+  (sheet, message) = each(
+    (fair, missing),
+    (fair.replace("@@ 5", "@@ ?") + "@@ skip 133436e9 Parking", unscored),
+    (fair.replace("@@ 5", "@@ ?"), "{unscored}\n{missing}"),
+    (
+      "{fair}@@ 4 133436e9 [Letters] Parking\n@@# 5 words, from bob@example.org\n...\n",
+      "line 6 scores an item that has no words",
+    ),
+    (fair + fair, "line 8 has an id that's already on the sheet"),
+    ("Hello\n{fair}", "line 1 has text before the first item"),
+    (
+      "{fair}@@ high 133436e9 Parking",
+      "line 6 should have @@, a score (a whole number from 0 to 4294967295, or skip), an id and a heading",
+    ),
+  )
+
+  with_tool(() => {
+    refused = CommandResult { exit_code: 2, stderr: "digest: sheet: {message}\n" }
+    expect preview(messages, sheet, 20) == refused
+    expect run_command("pack mail -s sheet -b 20") == refused
+  })
+}

@@ -27,8 +27,9 @@ pub spec fn is_by_section(candidates: [Candidate]) -> Bool {
   }
 }
 
-// `candidates` are in the mailbox's order. `unknown_ids` were on the sheet but not in the mailbox.
-pub data Scored { candidates: List<Candidate>, unknown_ids: List<Text> }
+// `candidates` are in the draft's order, and each one's section is a position in `section_names`.
+// `unknown_ids` were on the sheet but not in the mailbox.
+pub data Scored { section_names: List<Text>, candidates: List<Candidate>, unknown_ids: List<Text> }
 
 // `unscored` holds the lines that the sheet lacks.
 pub type SheetError = bad_line(Size) | repeated_id(Size) | unscored(Text)
@@ -43,7 +44,7 @@ pub SheetError is Shown {
   }
 }
 
-type Mark = worth(Score) | skip | blank
+pub type Mark = worth(Score) | skip | blank
 
 // The line's first two words are this mark and this id.
 spec fn gives(line: Str, id: Str, mark: Mark) -> Bool {
@@ -110,7 +111,7 @@ pub fn apply(sheet: Str, box: Mailbox) -> Scored {
   }
 
   if not unscored.is_empty() { fail SheetError.unscored(blank_lines(box, unscored)) }
-  Scored { candidates, unknown_ids: marks.keys().sorted() }
+  Scored { section_names: box.section_names, candidates, unknown_ids: marks.keys().sorted() }
 }
 
 // Reads each line's mark and id. The rest of a line is only there for the editor to read.
@@ -134,7 +135,7 @@ fn parse(sheet: Str) -> Map<Text, Mark> {
   marks
 }
 
-fn parse_mark(written: Str) -> Mark? {
+pub fn parse_mark(written: Str) -> Mark? {
   match written.lower_ascii() {
     "?" => :blank
     "skip" => :skip

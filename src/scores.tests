@@ -99,7 +99,7 @@ test "each score lands on its own item, whatever the sheet's order and layout" (
   var rng = random.new(seed)
   rng.shuffle(edit lines)
   expect apply(sheet_of(lines), three_items())
-    == Scored { candidates: expected, unknown_ids: ["12a"] }
+    == Scored { section_names: ["Events"], candidates: expected, unknown_ids: ["12a"] }
 }
 
 type SheetLines = List<SheetLine> where it.size <= 5

@@ -49,3 +49,112 @@ test "a sender's name stays on its line, and a blank one is left out" {
   expect blank_sheet(box).lines()[2..]
     == ["@@ ? aa415e85 [Council] Vote", "@@# 1 word{note}", "Passed."]
 }
+
+const fair = "1e6ee32d"
+const parking = "133436e9"
+
+fn fair_and_parking() -> Mailbox {
+  mailbox_of([
+    mail("[Events] Fair", "Saturday at ten."),
+    mail("[Letters] Parking", "We need more of it."),
+  ])
+}
+
+// Returns a line for each candidate.
+fn read_back(sheet: Str, box: Mailbox = fair_and_parking()) -> List<Text> {
+  scored = apply(sheet, box)
+  scored.candidates.map(one => {
+    Submission { section, title, body: text, words: count, .. } = one.submission
+    "{one.score}|{scored.section_names[section]}|{title}|{count}|{text}"
+  })
+}
+
+test "a sheet is a worksheet just if a line begins with @@" {
+  expect is_worksheet(each("@@", "\u{feff}@@ 1 a", "1 a\r\n@@# note"))
+  expect not is_worksheet(each("", "1 a [Ads] @@ 1 b", " @@ 1 a", "# @@"))
+}
+
+test "an item's text is all that's below it but notes, tidied and counted afresh" {
+  sheet = """
+    \u{feff}@@# mine
+      # a comment
+
+    @@\t3  {fair} [Events] Fair
+    @@# 3 words
+
+    # 1 stall\u{1b}\u{20}
+    @@# ask Ann
+     @@ home
+
+
+      @@# two
+    \t@@ tab
+    @@ SKIP {parking} [Letters] Parking
+    """
+
+  expect read_back(sheet.replace("\n", each("\n", "\r\n")))
+    == ["3|Events|Fair|5|# 1 stall\n@@ home\n\n @@# two\n\t@@ tab"]
+}
+
+test "a changed heading is read as a subject is" {
+  (heading, read_as) = each(
+    ("[Fairs] Spring fair", "Fairs|Spring fair"),
+    ("Re: Fairs:  Spring\u{1b}fair", "Fairs|Spring fair"),
+    ("Fair at 7:30", "Other|Fair at 7:30"),
+    ("", "Other|Untitled"),
+  )
+
+  expect read_back("@@ 1 {fair} {heading}\nCome\n@@ skip {parking} [Letters] Parking")
+    == ["1|{read_as}|1|Come"]
+}
+
+test "a heading that's only spaced differently keeps its section and title" {
+  box = mailbox_of([mail("A]B: Fair", "Come")])
+  heading = each("[A]B] Fair", " [A]B]\tFair  ")
+  expect read_back("@@ 1 {box.submissions[0].id} {heading}\nCome", box) == ["1|A]B|Fair|1|Come"]
+}
+
+test "an item that isn't in the mailbox is reported, and otherwise ignored" {
+  gone = each("@@ 9 00 [LETTERS] Gone\nText", "@@ 9 00 [LETTERS] No words", "@@ ? 00 [LETTERS] A")
+  sheet = "{gone}\n@@ 1 {fair} [Events] Fair\nCome\n@@ 2 {parking} [Letters] Parking\nMore"
+  expect read_back(sheet) == ["1|Events|Fair|1|Come", "2|Letters|Parking|1|More"]
+  expect apply(sheet, fair_and_parking()).unknown_ids == ["00"]
+}
+
+test "a bad @@ line is refused" {
+  line = each(
+    "@@",
+    "@@ 5",
+    "@@5 {parking} A",
+    "@@@ 5 {parking} A",
+    "@@ -1 {parking} A",
+    "@@ 4294967296 {parking} A",
+    "@@ {parking} [Letters] Parking",
+    "@@ # a note",
+  )
+
+  expect read_back("@@ 1 {fair} A\nCome\n{line}\nMore") fails SheetError.bad_line(3)
+}
+
+test "an id can't be repeated, even if it's skipped or isn't in the mailbox" {
+  id = each(fair, "00")
+  expect read_back("@@ 1 {id} A\nCome\n@@ skip {id} B") fails SheetError.repeated_id(3)
+}
+
+test "text before the first item is refused" {
+  line = each("Hello", "5 {parking}", " @@ 5 {parking} A")
+  expect read_back("# mine\n\n{line}\n@@ 1 {fair} A\nCome") fails SheetError.stray_text(3)
+}
+
+test "a scored item has to have words" {
+  expect read_back(
+    "\n@@ 0 {fair} A\n{each("", "...\n", "@@# 3 words\n")}@@ skip {parking} B"
+  ) fails SheetError.no_words(2)
+}
+
+test "an item that has ? is listed by its line, and one that's missing is given whole" {
+  expect read_back("@@ ?  {fair} [Fairs] Mine\n") fails SheetError.unfinished(
+    ["@@ ?  {fair} [Fairs] Mine"],
+    "\n@@ ? {parking} [Letters] Parking\n@@# 5 words\nWe need more of it.\n",
+  )
+}
