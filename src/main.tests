@@ -795,3 +795,55 @@ test "a worksheet that's refused gives no draft, and says what to mend" with sce
     expect run_command("pack mail -s sheet -b 20") == refused
   })
 }
+
+test "her own items compete like any other" with scenarios {
+  sheet = """
+    # Replace each ? with a whole number (higher is better), or with skip.
+
+    @@ 8 new [Council] Minutes
+    The budget passed 5-2.
+
+    @@ 3 1e6ee32d [Events] Fair
+    @@# 3 words, from ann@example.org
+    Saturday at ten.
+
+    @@ 2 new [Council] Bins
+    Bins go out on Friday.
+
+    @@ 1 new From the editor
+    Happy new year!
+
+    """
+
+  stdout = """
+    in   score 8  4 words  [Council] Minutes
+    out  score 2  5 words  [Council] Bins
+    in   score 3  3 words  [Events] Fair
+    in   score 1  3 words  [Other] From the editor
+    Chose 3 of 4: 10 of 12 words, with a score of 12.
+
+    === Council ===
+
+    --- Minutes ---
+
+    The budget passed 5-2.
+
+    === Events ===
+
+    --- Fair ---
+
+    Saturday at ten.
+
+    === Other ===
+
+    --- From the editor ---
+
+    Happy new year!
+
+    """
+
+  with_tool(() => {
+    expect preview([mail("[Events] Fair", "Saturday at ten.")], sheet, 12)
+      == CommandResult { stdout }
+  })
+}

@@ -63,6 +63,9 @@ pub SheetError is Shown {
 
 pub fn is_worksheet(sheet: Str) -> Bool { sheet.lines().any(line => line.starts_with("@@")) }
 
+// The id of an item that she wrote herself.
+const own_id = "new"
+
 // An item as she left it. `at` is the position of its `@@` line, counting from 0.
 data Item { at: Size, mark: Mark, id: Text, heading: Text, text: Text }
 
@@ -71,7 +74,7 @@ pub fn apply(sheet: Str, box: Mailbox) -> Scored {
   lines = sheet.lines()
   items = parse(lines)
   mailed = Map.of(box.submissions, submission => (submission.id, submission))
-  known = items.filter(item => mailed.has(item.id))
+  known = items.filter(item => item.id == own_id or mailed.has(item.id))
 
   var sections = Sections {}, candidates = List<Candidate>()
   for item in known {
@@ -79,7 +82,7 @@ pub fn apply(sheet: Str, box: Mailbox) -> Scored {
     section = sections.place(heading.section)
     :worth(score) = item.mark else continue
     submission = Submission {
-      id: item.id,
+      id: candidate_id(item),
       section,
       title: heading.title,
       body: item.text,
@@ -100,6 +103,11 @@ pub fn apply(sheet: Str, box: Mailbox) -> Scored {
   candidates.sort_by(candidate => candidate.submission.section)
   unknown_ids = items.map(item => item.id).filter(id => not ids.has(id)).sorted()
   Scored { section_names: sections.names, candidates, unknown_ids }
+}
+
+// The summary tells candidates apart by their ids, so each of her own gets a different one.
+fn candidate_id(item: Item) -> Text {
+  if item.id == own_id { "{own_id} {item.at}" } else { item.id }
 }
 
 // A heading that she hasn't changed isn't read again, since not every one would read back the same.
@@ -127,7 +135,7 @@ fn parse(lines: [Str]) -> List<Item> {
   for at, line in lines {
     if starts_item(line) {
       item = item_at(lines, at) else fail SheetError.bad_line(at + 1)
-      if not ids.add(item.id) { fail SheetError.repeated_id(at + 1) }
+      if item.id != own_id and not ids.add(item.id) { fail SheetError.repeated_id(at + 1) }
       items.push(item)
     } else if items.is_empty() and not is_note(line) and not is_blank_or_comment(line) {
       fail SheetError.stray_text(at + 1)

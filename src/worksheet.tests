@@ -158,3 +158,10 @@ test "an item that has ? is listed by its line, and one that's missing is given 
     "\n@@ ? {parking} [Letters] Parking\n@@# 5 words\nWe need more of it.\n",
   )
 }
+
+test "her own items need a score and words, as any other does" {
+  skipped = "@@ skip {fair} A\n@@ skip {parking} B\n@@ skip new C\n"
+  expect read_back(skipped).is_empty()
+  expect read_back("{skipped}@@ 1 new D") fails SheetError.no_words(4)
+  expect read_back("{skipped}@@ ? new D\nMine") fails SheetError.unfinished(["@@ ? new D"], "")
+}
