@@ -39,7 +39,7 @@ Pack is cli.Cli { budget as "-b --budget WORDS", scores as "-s --scores SHEET" }
 Resume is cli.Cli { budget as "-b --budget WORDS" }
 
 // Why a run ended without doing its job. Each case holds the message for the user.
-type Failure = not_copied(Text) | bad_input(Text)
+type Failure = not_copied(Text) | bad_input(Text) | unfinished(Text, items_to_paste: Text)
 
 fn main() -> u8 {
   command = cli.read<Command>("digest") catch e { return cli.report(e) }
@@ -51,6 +51,13 @@ fn main() -> u8 {
       }
       :bad_input(message) => {
         tell(message)
+        return 2
+      }
+      :unfinished(message, items_to_paste) => {
+        tell(message)
+
+        // `tell` would put escapes in the mail, such as for the direction marks in Hebrew.
+        _ = Stderr.write(items_to_paste)
         return 2
       }
     }
@@ -250,7 +257,11 @@ fn read_scores(file: cli.File, box: Mailbox) -> Scored {
 
   sheet = io.read_text(file.path()) catch e { fail Failure.bad_input("{e}") }
   scored = if worksheet.is_worksheet(sheet) {
-    worksheet.apply(sheet, box) catch e { fail Failure.bad_input("{file.text()}: {e}") }
+    worksheet.apply(sheet, box) catch e {
+      message = "{file.text()}: {e}"
+      if e is :unfinished(_, missing) { fail Failure.unfinished(message, missing) }
+      fail Failure.bad_input(message)
+    }
   } else {
     scores.apply(sheet, box) catch e { fail Failure.bad_input("{file.text()}: {e}") }
   }

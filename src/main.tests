@@ -847,3 +847,15 @@ test "her own items compete like any other" with scenarios {
       == CommandResult { stdout }
   })
 }
+
+test "late mail is printed just as list --text prints it, so it can be pasted in" with scenarios {
+  late = mail("[Events] Shul", "\u{200f}7:30\u{2028}\u{202b}Friday\u{202c}\n@@ home", "From: Al\n")
+  with_tool(() => {
+    sheet = run_command("list --text week.mbox").stdout.replace("@@ ?", "@@ skip")
+    refused = preview([week(), late], sheet, 9)
+    pasted = refused.stderr.cut('\n').1 else panic("the items are below the message")
+    expect refused.exit_code == 2 and run_command("list --text mail").stdout.contains(pasted)
+    expect preview([week(), late], sheet + pasted.replace("@@ ?", "@@ 1"), 9).stdout
+      .ends_with("--- Shul ---\n\n\u{200f}7:30\u{2028}\u{202b}Friday\u{202c}\n@@ home\n")
+  })
+}

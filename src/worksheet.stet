@@ -41,6 +41,7 @@ pub type SheetError =
   | no_words(Size)
   | unfinished(unscored: List<Text>, missing: Text)
 
+// The missing items themselves are left for the caller to print below this.
 pub SheetError is Shown {
   fn text(self) -> Text {
     match self {
@@ -52,7 +53,7 @@ pub SheetError is Shown {
         var lines = List<Text>()
         if not unscored.is_empty() { lines += ["these items need a score, or skip:"] + unscored }
         if not missing.is_empty() {
-          lines.push("these items aren't on the worksheet, so paste them in:\n{missing.trim_end()}")
+          lines.push("these items aren't on the worksheet, so paste them in:")
         }
 
         lines.join("\n")
