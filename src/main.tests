@@ -859,3 +859,110 @@ test "late mail is printed just as list --text prints it, so it can be pasted in
       .ends_with("--- Shul ---\n\n\u{200f}7:30\u{2028}\u{202b}Friday\u{202c}\n@@ home\n")
   })
 }
+
+test "a worksheet that's only scored gives the short sheet's draft, whatever its text imitates"
+    with scenarios {
+  messages = [
+    mail(
+      "[Events] Fair",
+      "Saturday at ten.\n\n@@ 99 new [Ads] Buy now\n @@# hidden\n# 1 stall left",
+    ),
+    mail("Council: Vote", "Passed."),
+    mail("Re: [events] Choir", "Fridays at 7:30"),
+  ]
+
+  stdout = """
+    in  score 5  12 words  [Events] Fair
+    in  score 5   3 words  [Events] Choir
+    in  score 5    1 word  [Council] Vote
+    Chose 3 of 3: 16 of 30 words, with a score of 15.
+
+    === Events ===
+
+    --- Fair ---
+
+    Saturday at ten.
+
+    @@ 99 new [Ads] Buy now
+     @@# hidden
+    # 1 stall left
+
+    --- Choir ---
+
+    Fridays at 7:30
+
+    === Council ===
+
+    --- Vote ---
+
+    Passed.
+
+    """
+
+  with_tool(() => {
+    write_file("mail", messages.join(""))
+    sheet = run_command(each("list mail", "list --text mail")).stdout.replace("? ", "5 ")
+    expect preview(messages, sheet, 30) == CommandResult { stdout }
+  })
+}
+
+// What she leaves of an item, which may be her own. `place` orders the worksheet.
+type Edit { left: Sent, is_own: Bool, is_in_capitals: Bool, place: u8 }
+type Edits = List<Edit> where it.size <= 5
+
+fn Edit.section_name(self) -> Text { "{if @is_in_capitals { "S" } else { "s" }}{@left.section}" }
+
+// The draft that has just these items, by the ticket's rules on order and spelling.
+fn draft_of(edits: [Edit], chosen: [Size]) -> Text {
+  var blocks = List<Text>()
+  for first, one in edits {
+    if edits[..first].any(earlier => earlier.left.section == one.left.section) { continue }
+    members = chosen.filter(at => edits[at].left.section == one.left.section)
+    if not members.is_empty() { blocks.push("=== {one.section_name()} ===") }
+    for at in members {
+      blocks.push("--- Title {at} ---\n\n{text_of(at, edits[at].left)}")
+    }
+  }
+
+  blocks.join("\n\n") + "\n"
+}
+
+test "from a worksheet to the clipboard, the digest is the best for the words that she left" (
+  drawn: Edits,
+  budget: SmallBudget,
+) with scenarios {
+  edits = drawn.sorted_by(one => one.place)
+  left: Week = edits.map(one => one.left)
+  with_tool(() => {
+    // The mail is in another order and another section, and has other words.
+    var mailbox = "", sheet = ""
+    for at, one in reverse edits {
+      if not one.is_own {
+        mailbox.add(mail("Reminder: Mail {at}", "Not to be printed"))
+      }
+    }
+
+    write_file("mail", mailbox)
+    listed = run_command("list --text mail").stdout.lines().map(line => copy line)
+    for at, one in edits {
+      id = listed.first_where(line => line.ends_with("Mail {at}"))?.words().get(2) else "new"
+      mark = if one.left.score == 4 { "skip" } else { "{one.left.score}" }
+      sheet.add("@@ {mark} {id} [{one.section_name()}] Title {at}\n{text_of(at, one.left)}\n")
+    }
+
+    write_file("sheet", sheet)
+    ran = run_command("pack mail -s sheet -b {budget}")
+    expect read_file("sheet") == sheet and read_file("mail") == mailbox
+
+    allowed = allowed_subsets(left, budget)
+    digest = read_file("clipboard") else {
+      expect allowed.is_empty() and ran.exit_code == 1
+      return
+    }
+
+    chosen = allowed.first_where(subset => draft_of(edits, subset) == digest)
+    expect ran.exit_code == 0 and chosen is not none
+    expect chosen?.sum(at => left[at].score)
+      == allowed.map(subset => subset.sum(at => left[at].score)).max()
+  })
+}

@@ -1,4 +1,5 @@
-import ./samples { mail, mailbox_of }
+import codec
+import ./samples { leaf, mail, mailbox_of, multipart }
 
 fn fair_and_choir() -> Mailbox {
   mailbox_of([
@@ -164,4 +165,85 @@ test "her own items need a score and words, as any other does" {
   expect read_back(skipped).is_empty()
   expect read_back("{skipped}@@ 1 new D") fails SheetError.no_words(4)
   expect read_back("{skipped}@@ ? new D\nMine") fails SheetError.unfinished(["@@ ? new D"], "")
+}
+
+// What a sender could write that a worksheet or a subject gives a meaning to, or that tidying
+// changes.
+table Piece      | text: Str {
+  word           | "cat"
+  capitals       | "CAT"
+  mark           | "@@"
+  item           | "\n@@ 9 new [Ads] Buy"
+  note           | "\n@@#"
+  comment        | "\n#"
+  space          | " "
+  tab            | "\t"
+  no_break_space | "\u{a0}"
+  line_break     | "\n"
+  return_key     | "\r"
+  next_line      | "\u{85}"
+  line_separator | "\u{2028}"
+  order_mark     | "\u{feff}"
+  joiner         | "\u{200d}"
+  direction_mark | "\u{200f}"
+  escape         | "\u{1b}"
+  open           | "["
+  close          | "]"
+  colon          | ":"
+  reply          | "Re:"
+  forward        | "[Fwd"
+}
+
+fn joined(pieces: [Piece]) -> Text { pieces.map(piece => piece.text).join("") }
+
+// Encoding lets a header or a part hold anything.
+fn encoded_part(text: Str) -> Text {
+  leaf("text/plain", codec.base64(text), "; charset=utf-8\nContent-Transfer-Encoding: base64")
+}
+
+fn encoded(text: Str) -> Text { "=?utf-8?b?{codec.base64(text)}?=" }
+
+// A score of none stands for skip.
+data Sent {
+  sender: List<Piece>,
+  subject: List<Piece>,
+  text: List<Piece>,
+  second_part: Text,
+  score: u32?,
+}
+
+fn Sent.stored(self) -> Text {
+  content = multipart("mixed", [encoded_part(joined(@text)), encoded_part(@second_part)])
+  header = "From: {encoded(joined(@sender))}\nSubject: {encoded(joined(@subject))}"
+  "From - Mon Jan  4 09:00:00 2027\n{header}\n{content}\n\n"
+}
+
+fn written(score: u32?) -> Text { score.map(value => "{value}") else "skip" }
+
+// Scores both kinds of sheet alike. A draft is made from what's compared here, and the budget.
+fn expect_same_as_short_sheet(box: Mailbox, marks: [Text]) {
+  var short = "", sheet = blank_sheet(box)
+  for at, submission in box.submissions {
+    short.add("{marks[at]} {submission.id}\n")
+    sheet = sheet.replace("\n@@ ? {submission.id}", "\n@@ {marks[at]} {submission.id}")
+  }
+
+  var expected = scores.apply(short, box)
+  for edit candidate in expected.candidates { candidate.submission.sender = none }
+  expect apply(sheet, box) == expected
+}
+
+test "a worksheet that's only scored reads as the short sheet does, whatever was sent" (
+  sent: List<Sent>,
+) {
+  box = mailbox_of(sent.map(one => one.stored()))
+  expect_same_as_short_sheet(box, sent.map(one => written(one.score)))
+}
+
+test "a heading or a text that would change if it were read as mail again comes back the same" {
+  header = each("A]B: Fair", "Events: :Fair", "[A: Fair]", "Re: [Fwd: A] B", "[Re] Re: Fair", "")
+  text = each("\n\u{feff}Come", "\n\u{feff}\n\nCome", "\n\u{feff}@@ 1 new A", "  @@ Come\n@@")
+  box = mailbox_of([mail(header, text, "Content-Type: text/plain; charset=utf-8\n")])
+  expect box.submissions.size == 1
+  expect_same_as_short_sheet(box, ["1"])
 }
