@@ -163,6 +163,7 @@ fn pack(file: cli.File, options: Pack) {
 }
 
 fn finish(text: [u8], budget: Budget) {
+  claim editing.edit_and_copy called
   claim succeeds == (editing.edit_and_copy returned :copied(_, _))
 
   // She's told by how much a draft is over, and where her edits are.
@@ -250,6 +251,10 @@ fn read_scores(file: cli.File, box: Mailbox) -> Scored {
       } else {
         scores.apply(sheet, box) returns whole and result == whole
       }
+  }
+
+  claim if succeeds and mailbox.is_well_formed(box) and mailbox.is_by_section(box.submissions) {
+    scores.is_well_formed(result)
   }
 
   // A sheet that's accepted isn't refused here.

@@ -2,6 +2,7 @@
 import unicode
 import ./mailbox { Mailbox, Submission }
 import ./packing { Score }
+import ./words
 
 pub const instructions = "# Replace each ? with a whole number (higher is better), or with skip.\n"
 
@@ -31,6 +32,16 @@ pub spec fn is_by_section(candidates: [Candidate]) -> Bool {
 // `unknown_ids` were on the sheet but not in the mailbox.
 pub data Scored { section_names: List<Text>, candidates: List<Candidate>, unknown_ids: List<Text> }
 
+// What the choice and the draft rely on: each count is its text's, and each heading is one line.
+pub spec fn is_well_formed(scored: Scored) -> Bool {
+  is_by_section(scored.candidates)
+    and (every name in scored.section_names { not name.has('\n') })
+    and every one in scored.candidates {
+      one.submission.words == words.words_in(one.submission.body)
+        and not one.submission.title.has('\n')
+    }
+}
+
 // `unscored` holds the lines that the sheet lacks.
 pub type SheetError = bad_line(Size) | repeated_id(Size) | unscored(Text)
 
@@ -52,7 +63,7 @@ spec fn gives(line: Str, id: Str, mark: Mark) -> Bool {
   fields.size >= 2 and fields[1] == id and is_written_as(mark, fields[0])
 }
 
-spec fn is_written_as(mark: Mark, written: Str) -> Bool {
+pub spec fn is_written_as(mark: Mark, written: Str) -> Bool {
   match mark {
     :worth(score) => written.parse_digits(10) is some(number) and number == score
     :skip => written.lower_ascii() == "skip"

@@ -30,6 +30,11 @@ fn unescaped(line: Str) -> Str {
   if has_mark_after_spaces(line) { line.trim_prefix(" ") } else { line }
 }
 
+// No line of a sender's text starts an item or is ignored, and each is read back as it was.
+pub proof fn lines_are_read_back(line: Str) {
+  claim not escaped(line).starts_with("@@") and unescaped(escaped(line)) == line
+}
+
 fn has_mark_after_spaces(line: Str) -> Bool { line.trim_start_chars(" ").starts_with("@@") }
 
 // `unscored` holds the `@@` lines that still have `?`, and `missing` the items that the sheet
@@ -67,18 +72,127 @@ pub fn is_worksheet(sheet: Str) -> Bool { sheet.lines().any(line => line.starts_
 // The id of an item that she wrote herself.
 const own_id = "new"
 
+spec fn is_wanted(item: Item, box: Mailbox) -> Bool {
+  item.mark is not :skip and (item.id == "new" or box.submissions.any(one => one.id == item.id))
+}
+
+spec fn stands_for(candidate: Candidate, item: Item) -> Bool {
+  item.mark == :worth(candidate.score)
+    and candidate.submission.body == item.text
+    and candidate.submission.words == words.words_in(item.text)
+}
+
 // An item as she left it. `at` is the position of its `@@` line, counting from 0.
 data Item { at: Size, mark: Mark, id: Text, heading: Text, text: Text }
 
+// The line starts an item, and has this mark and this id.
+spec fn gives(line: Str, id: Str, mark: Mark) -> Bool {
+  fields = unicode.words(line)
+  starts_item(line)
+    and fields.size >= 3
+    and fields[2] == id
+    and scores.is_written_as(mark, fields[1])
+}
+
 // Every submission has to be on the sheet, so that one that arrived late isn't passed over unseen.
 pub fn apply(sheet: Str, box: Mailbox) -> Scored {
+  claim if succeeds and mailbox.is_well_formed(box) { scores.is_well_formed(result) }
+
+  // Each candidate is an item on the sheet, with the score on its line and the text below that.
+  claim if succeeds {
+    every candidate in result.candidates {
+      any item in parse(sheet.lines()) { is_wanted(item, box) and stands_for(candidate, item) }
+    }
+  }
+
+  // An item is only passed over if it has skip, or if its id is neither new nor in the mailbox.
+  claim if succeeds {
+    every item in parse(sheet.lines()) {
+      if is_wanted(item, box) {
+        any candidate in result.candidates { stands_for(candidate, item) }
+      }
+    }
+  }
+
+  claim if succeeds {
+    result.candidates.size == parse(sheet.lines()).count(item => is_wanted(item, box))
+  }
+
+  claim if succeeds {
+    every submission in box.submissions {
+      any item in parse(sheet.lines()) { item.id == submission.id }
+    }
+  }
+
   lines = sheet.lines()
   items = parse(lines)
   mailed = Map.of(box.submissions, submission => (submission.id, submission))
   known = items.filter(item => item.id == own_id or mailed.has(item.id))
 
+  (section_names, candidates) = arrange(known, mailed, box)
+
+  unscored: List<Text> = known.filter(item => item.mark is :blank).map(item => lines[item.at])
+  ids = Set.of(known.map(item => item.id))
+  missing = box.submissions.filter(submission => not ids.has(submission.id))
+  if not unscored.is_empty() or not missing.is_empty() {
+    fail SheetError.unfinished(unscored, blank_items(box, missing))
+  }
+
+  prove every item in known { item.mark is not :blank }
+  prove every item in items {
+    is_wanted(item, box) == (known.has(item) and item.mark is :worth(_))
+  }
+
+  prove known.count(item => item.mark is :worth(_))
+    == items.count(item => (item.id == own_id or mailed.has(item.id)) and item.mark is :worth(_))
+  prove items.count(item => (item.id == own_id or mailed.has(item.id)) and item.mark is :worth(_))
+    == items.count(item => is_wanted(item, box))
+  unknown_ids = items.map(item => item.id).filter(id => not ids.has(id)).sorted()
+  Scored { section_names, candidates, unknown_ids }
+}
+
+// Returns the sections' names, and a candidate for each scored item, in the draft's order.
+fn arrange(
+  items: [Item],
+  mailed: Map<Text, Submission>,
+  box: Mailbox,
+) -> (List<Text>, List<Candidate>) {
+  claim if succeeds {
+    result.1.size == items.count(item => item.mark is :worth(_))
+      and (every one in result.1 {
+        any item in items { stands_for(one, item) }
+      })
+      and every item in items {
+        if item.mark is :worth(_) {
+          any one in result.1 { stands_for(one, item) }
+        }
+      }
+  }
+
+  claim if succeeds { scores.is_by_section(result.1) }
+  claim if succeeds and has_plain_headings(mailed, box) {
+    (every name in result.0 { not name.has('\n') })
+      and every one in result.1 { not one.submission.title.has('\n') }
+  }
+
   var sections = Sections {}, candidates = List<Candidate>()
-  for item in known {
+  for at, item in items {
+    invariant candidates.size == items[..at].count(one => one.mark is :worth(_))
+    invariant every one in candidates {
+      any done in items { stands_for(one, done) }
+    }
+
+    invariant every done in items[..at] {
+      if done.mark is :worth(_) {
+        any one in candidates { stands_for(one, done) }
+      }
+    }
+
+    invariant if has_plain_headings(mailed, box) {
+      (every name in sections.names { not name.has('\n') })
+        and every one in candidates { not one.submission.title.has('\n') }
+    }
+
     heading = heading_of(item, mailed.get(item.id), box)
     section = sections.place(heading.section)
     :worth(score) = item.mark else continue
@@ -94,16 +208,12 @@ pub fn apply(sheet: Str, box: Mailbox) -> Scored {
     candidates.push(Candidate { submission, score })
   }
 
-  unscored: List<Text> = known.filter(item => item.mark is :blank).map(item => lines[item.at])
-  ids = Set.of(known.map(item => item.id))
-  missing = box.submissions.filter(submission => not ids.has(submission.id))
-  if not unscored.is_empty() or not missing.is_empty() {
-    fail SheetError.unfinished(unscored, blank_items(box, missing))
-  }
-
   candidates.sort_by(candidate => candidate.submission.section)
-  unknown_ids = items.map(item => item.id).filter(id => not ids.has(id)).sorted()
-  Scored { section_names: sections.names, candidates, unknown_ids }
+  (sections.names, candidates)
+}
+
+spec fn has_plain_headings(mailed: Map<Text, Submission>, box: Mailbox) -> Bool {
+  mailbox.is_well_formed(box) and every _, one in mailed { not one.title.has('\n') }
 }
 
 // The summary tells candidates apart by their ids, so each of her own gets a different one.
@@ -132,8 +242,32 @@ fn Sections.place(edit self, name: Str) -> Size {
 }
 
 fn parse(lines: [Str]) -> List<Item> {
+  // There's one item for each line that starts one, with that line's mark and id and the text
+  // below.
+  claim if succeeds {
+    result.map(item => Int(item.at))
+      == range_list(0, lines.size).filter(at => starts_item(lines[at]))
+  }
+
+  claim if succeeds {
+    every item in result {
+      item.at < lines.size
+        and gives(lines[item.at], item.id, item.mark)
+        and item.text == text_of(lines[item.at + 1..])
+    }
+  }
+
+  // Only her own items share an id.
+  claim if succeeds {
+    every later, item in result {
+      item.id == "new" or every earlier in 0..later { result[earlier].id != item.id }
+    }
+  }
+
   var items = List<Item>(), ids = Set<Text>()
   for at, line in lines {
+    invariant every item in items { item.id == own_id or ids.has(item.id) }
+
     if starts_item(line) {
       item = item_at(lines, at) else fail SheetError.bad_line(at + 1)
       if item.id != own_id and not ids.add(item.id) { fail SheetError.repeated_id(at + 1) }
