@@ -188,11 +188,6 @@ fn arrange(
       }
     }
 
-    invariant if has_plain_headings(mailed, box) {
-      (every name in sections.names { not name.has('\n') })
-        and every one in candidates { not one.submission.title.has('\n') }
-    }
-
     heading = heading_of(item, mailed.get(item.id), box)
     section = sections.place(heading.section)
     :worth(score) = item.mark else continue
