@@ -25,6 +25,13 @@ expect_filled() {
   "$PROGRAM" pack mailbox --scores scores --budget "$1" > out
   grep -qF "$1 of $1 words, with a score of $1." out || { tail -2 out; exit 1; }
   grep -qF "Copied to the clipboard: $1 of $1 words." out || { tail -2 out; exit 1; }
+
+  # A worksheet with the same scores gives the same summary and draft.
+  "$PROGRAM" list --text mailbox |
+    awk '$1 == "@@" { item = $0; next } $1 == "@@#" { sub(/\?/, $2, item); print item } 1' > worksheet
+  "$PROGRAM" pack mailbox --scores scores --budget "$1" --preview > expected
+  "$PROGRAM" pack mailbox --scores worksheet --budget "$1" --preview > out
+  cmp expected out
 }
 
 # Many items, and one with a 40 MB attachment.

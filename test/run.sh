@@ -69,6 +69,17 @@ expect_exit 0 "$PROGRAM" list week.mbox
 expect_text out '4 words  [Events] Bake sale'
 sed 's/^?/5/' out > scores
 
+# Late mail is pasted into an edited worksheet. A preview of it copies nothing and makes no draft.
+printf '@@ 5 2a338f26 [Events] Bake sale\nCakes\n' > worksheet
+expect_exit 2 "$PROGRAM" pack week.mbox --scores worksheet --budget 7 --preview
+sed '1d; s/^@@ ?/@@ 5/' err >> worksheet
+expect_exit 0 env EDITOR=open-later "$PROGRAM" pack week.mbox --scores worksheet --budget 7 --preview
+sed '1,/^$/d' out > previewed
+sed 's/^Home-made.*/Cakes/' expected | diff - previewed
+for file in clipboard to-open digest-*.txt; do
+  [ ! -e "$file" ] || { echo "a preview made $file"; exit 1; }
+done
+
 expect_exit 1 env EDITOR=add-words "$PROGRAM" pack week.mbox --scores scores --budget 7
 expect_text err '2 words over budget (9 of 7)'
 [ ! -e clipboard ] || { echo "a draft that's over budget was copied"; exit 1; }
