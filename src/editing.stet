@@ -76,6 +76,11 @@ pub fn edit_and_copy(text: [u8], budget: Size) -> Outcome {
     user.any_copy,
   ]
 
+  // No file but the one that was made here is ever removed.
+  claim before io.remove(removed, _) {
+    last io.save_new_private(made, _, _) returned _ and made == removed
+  }
+
   // Her file is only removed if she changed it and it was copied, if it's blank, or if it's
   // unchanged after her editor failed.
   claim before io.remove(removed, _) {

@@ -99,6 +99,7 @@ pub fn apply(sheet: Str, box: Mailbox) -> Scored {
     }
   }
 
+  claim if succeeds { result.section_names == box.section_names }
   claim if succeeds and mailbox.is_by_section(box.submissions) { is_by_section(result.candidates) }
 
   var marks = parse(sheet), candidates = List<Candidate>(), unscored = List<Submission>()

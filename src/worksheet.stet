@@ -72,6 +72,9 @@ pub fn is_worksheet(sheet: Str) -> Bool { sheet.lines().any(line => line.starts_
 // The id of an item that she wrote herself.
 const own_id = "new"
 
+// An item as she left it. `at` is the position of its `@@` line, counting from 0.
+data Item { at: Size, mark: Mark, id: Text, heading: Text, text: Text }
+
 spec fn is_wanted(item: Item, box: Mailbox) -> Bool {
   item.mark is not :skip and (item.id == "new" or box.submissions.any(one => one.id == item.id))
 }
@@ -81,9 +84,6 @@ spec fn stands_for(candidate: Candidate, item: Item) -> Bool {
     and candidate.submission.body == item.text
     and candidate.submission.words == words.words_in(item.text)
 }
-
-// An item as she left it. `at` is the position of its `@@` line, counting from 0.
-data Item { at: Size, mark: Mark, id: Text, heading: Text, text: Text }
 
 // The line starts an item, and has this mark and this id.
 spec fn gives(line: Str, id: Str, mark: Mark) -> Bool {
@@ -114,10 +114,12 @@ pub fn apply(sheet: Str, box: Mailbox) -> Scored {
     }
   }
 
+  // No item is a candidate twice.
   claim if succeeds {
     result.candidates.size == parse(sheet.lines()).count(item => is_wanted(item, box))
   }
 
+  // No submission is left off the sheet.
   claim if succeeds {
     every submission in box.submissions {
       any item in parse(sheet.lines()) { item.id == submission.id }
@@ -138,6 +140,7 @@ pub fn apply(sheet: Str, box: Mailbox) -> Scored {
     fail SheetError.unfinished(unscored, blank_items(box, missing))
   }
 
+  // With no `?` left, the items that were arranged are just those that she wants.
   prove every item in known { item.mark is not :blank }
   prove every item in items {
     is_wanted(item, box) == (known.has(item) and item.mark is :worth(_))
@@ -147,6 +150,7 @@ pub fn apply(sheet: Str, box: Mailbox) -> Scored {
     == items.count(item => (item.id == own_id or mailed.has(item.id)) and item.mark is :worth(_))
   prove items.count(item => (item.id == own_id or mailed.has(item.id)) and item.mark is :worth(_))
     == items.count(item => is_wanted(item, box))
+
   unknown_ids = items.map(item => item.id).filter(id => not ids.has(id)).sorted()
   Scored { section_names, candidates, unknown_ids }
 }
