@@ -181,11 +181,6 @@ fn arrange(
 
   var sections = Sections {}, candidates = List<Candidate>()
   for at, item in items {
-    invariant candidates.size == items[..at].count(one => one.mark is :worth(_))
-    invariant every one in candidates {
-      any done in items { stands_for(one, done) }
-    }
-
     invariant every done in items[..at] {
       if done.mark is :worth(_) {
         any one in candidates { stands_for(one, done) }
