@@ -1,14 +1,15 @@
 # Notes
 
 ## Open questions about the spec
-- **Is a `@@` line with no heading a bad line?** It's taken as a changed heading, and read as an
-  empty subject is, so the item becomes `[Other] Untitled`. The alternative is to refuse it.
+- **What if the `must` items leave no room for another section?** A section is still owed a place if
+  it has an item that fits the whole budget (rule 2), so there's no draft, and I'm told a budget
+  that works. The alternative is a draft without that section.
 
 ## Rules that must always hold
 1. The items picked for me never add up to more words than my budget.
 2. Every section that has an item that fits on its own is in the draft.
-3. No other selection that keeps those two rules scores higher, and if there is one that keeps
-   them, I get a draft.
+3. No other selection that keeps those two rules and has my `must` items scores higher, and if there
+   is such a selection, I get a draft.
 4. Words are counted the same way before and after I edit, so a draft that I don't touch has
    exactly the words of its items.
 5. A draft that's over budget never reaches my clipboard, and I'm told by how much it's over.
@@ -23,6 +24,9 @@
     those words.
 12. Packing never changes my worksheet or my mailbox.
 13. A preview opens no editor, makes no file and copies nothing.
+14. Every draft that's packed for me has all of my `must` items.
+15. A sheet that's accepted and has no `must` gives the summary and draft that it did before there
+    was `must`.
 
 ## Other rules
 - Between selections with the same score, the one with fewer words wins. So an item that scores 0
@@ -31,14 +35,21 @@
   the mailbox's order.
 - `Re[2]:` and `[Fwd: …]` are read as `Re:` and `Fwd:` are. Zero-width spaces and soft hyphens are
   removed from subjects.
-- Every item needs a score or `skip`. Otherwise there's no draft, and the missing lines are printed.
+- Every item needs a score, `must` or `skip`. Otherwise there's no draft, and the missing lines are
+  printed.
+- If the `must` items alone are over budget, there's no draft, I'm told a budget that works, and the
+  exit code is 1.
+- I may still trim or delete a `must` item in the editor. What I save isn't searched for it.
 - A skipped item isn't a submission, so a section whose items are all skipped needs no place.
 - A score's id comes from the item's section, title and text, so a sheet outlasts a new export. An
-  id that's no longer in the mailbox gets a warning.
+  id that's no longer in the mailbox gets a warning, unless it has `must`. Then the sheet is refused
+  with every such id, ahead of any items that are unscored, missing or have no words.
 - On a worksheet, a line of text that begins with `@@`, after any spaces, is printed with one more
   space in front, and loses one when it's read. A tab or a no-break space isn't such a space.
-- The parts of a `@@` line are set apart by spaces, so `@@5` is a bad line. `skip` may be in any
-  case, but `new` is an id, and is in lower case.
+- The parts of a `@@` line are set apart by spaces, so `@@5` is a bad line. `must` and `skip` may be
+  in any case, but `new` is an id, and is in lower case.
+- A `@@` line with no heading is a bad line, even with `skip`. A heading of nothing but characters
+  that are removed from subjects counts as none.
 - A heading that differs only in its spacing is unchanged, and keeps the item's section and title
   even if it would read otherwise as a subject.
 - An item whose id isn't in the mailbox needs no score or words, and doesn't place or spell a
