@@ -787,6 +787,10 @@ test "a worksheet that's refused gives no draft, and says what to mend" with sce
       "{fair}@@ high 133436e9 Parking",
       "line 6 should have @@, a score (a whole number from 0 to 4294967295, or skip), an id and a heading",
     ),
+    (
+      fair.replace(" [Events] Fair", ""),
+      "line 3 should have @@, a score (a whole number from 0 to 4294967295, or skip), an id and a heading",
+    ),
   )
 
   with_tool(() => {

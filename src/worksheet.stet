@@ -286,7 +286,9 @@ fn item_at(lines: [Str], at: Size) -> Item? {
   fields = unicode.words(lines[at])
   ["@@", written, id, ..] = fields else return none
   mark = try scores.parse_mark(written)
-  Item { at, mark, id, heading: fields[3..].join(" "), text: text_of(lines[at + 1..]) }
+  heading = fields[3..].join(" ")
+  if subject.one_line(heading).is_empty() { return none }
+  Item { at, mark, id, heading, text: text_of(lines[at + 1..]) }
 }
 
 // Reads up to the next item. A line break goes before the first line too, or `tidy` would drop a

@@ -102,7 +102,7 @@ test "a changed heading is read as a subject is" {
     ("[Fairs] Spring fair", "Fairs|Spring fair"),
     ("Re: Fairs:  Spring\u{1b}fair", "Fairs|Spring fair"),
     ("Fair at 7:30", "Other|Fair at 7:30"),
-    ("", "Other|Untitled"),
+    ("Re:", "Other|Untitled"),
   )
 
   expect read_back("@@ 1 {fair} {heading}\nCome\n@@ skip {parking} [Letters] Parking")
@@ -135,6 +135,13 @@ test "a bad @@ line is refused" {
   )
 
   expect read_back("@@ 1 {fair} A\nCome\n{line}\nMore") fails SheetError.bad_line(3)
+}
+
+test "a @@ line with no heading is refused, whatever its mark and id" {
+  mark = each("5", "skip", "?")
+  id = each(parking, "new", "00")
+  unseen = each("", " \t\u{a0}", " \u{200b}")
+  expect read_back("@@ 1 {fair} A\nCome\n@@ {mark} {id}{unseen}\nMore") fails SheetError.bad_line(3)
 }
 
 test "an id can't be repeated, even if it's skipped or isn't in the mailbox" {
