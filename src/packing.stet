@@ -1,4 +1,5 @@
-// Chooses the items that are worth the most, within the budget and with every section represented.
+// Chooses the items that are worth the most, within the budget, with every required item in and
+// every section represented.
 //
 // This is the knapsack problem, and it's solved exactly. The search goes through the items once,
 // keeping only the plans that no other plan matches in score with as few words. So it never keeps
@@ -9,7 +10,7 @@ part proofs/packing
 pub type Score = u32
 
 // Items with the same `section` number belong to the same section.
-pub data Item { section: Size, words: Size, score: Score }
+pub data Item { section: Size, words: Size, score: Score, is_required: Bool = false }
 
 // The positions of the items in a plan, from the last back to the first. Plans share their trails.
 type Trail = start | took(Size, Frozen<Trail>)
@@ -34,15 +35,26 @@ pub spec fn represents(items: [Item], picks: [Size], section: Int) -> Bool {
   any at in picks { at < items.size and items[at].section == section }
 }
 
-// The spec's two rules: the budget, and a place for each section with an item that fits alone.
-pub spec fn is_allowed(items: [Item], budget: Int, picks: [Size]) -> Bool {
-  is_selection(picks, items.size) and total_words(items, picks) <= budget and every item in items {
-    if item.words <= budget { represents(items, picks, item.section) }
+// Each of the first `count` items is picked if it's required.
+pub spec fn has_required(items: [Item], picks: [Size], count: Int) -> Bool {
+  every at, item in items {
+    if at < count and item.is_required { picks.has(at) }
   }
 }
 
-// Returns the positions of the chosen items in ascending order, or none if the sections can't all
-// be represented within the budget. The items have to be sorted by section.
+// The rules: the budget, the required items, and a place for each section with an item that fits
+// alone.
+pub spec fn is_allowed(items: [Item], budget: Int, picks: [Size]) -> Bool {
+  is_selection(picks, items.size)
+    and total_words(items, picks) <= budget
+    and has_required(items, picks, items.size)
+    and every item in items {
+      if item.words <= budget { represents(items, picks, item.section) }
+    }
+}
+
+// Returns the positions of the chosen items in ascending order, or none if the budget has no room
+// for the required items and every section. The items have to be sorted by section.
 pub fn pack(items: [Item], budget: Size) -> List<Size>? {
   require every at in 1..items.size { items[at - 1].section <= items[at].section }
 
@@ -67,7 +79,10 @@ pub fn pack(items: [Item], budget: Size) -> List<Size>? {
     // After the last item, this one says that the best plan is in `complete`.
     invariant is_frontier(items, budget, complete, at, section + 1)
 
-    if item.words > budget { continue }
+    if item.words > budget {
+      if item.is_required { return none }
+      continue
+    }
 
     if item.section != section {
       proof starting_section(items, budget, complete, at, section)
@@ -76,6 +91,13 @@ pub fn pack(items: [Item], budget: Size) -> List<Size>? {
     }
 
     taken = with_item(open, at, item, budget)
+    if item.is_required {
+      // Only the plans that took it are left, and it represents their section.
+      open = taken
+      complete = taken
+      continue
+    }
+
     spec earlier_open = open
     spec earlier_complete = complete
     open = merge(open, taken)
@@ -169,7 +191,15 @@ pub fn next_workable_budget(items: [Item], budget: Size) -> Size {
     words = min(words, item.words)
   }
 
+  // A required item stands for its section, which then needs no other.
   var needed: Size = 0
+  for item in items {
+    if item.is_required {
+      needed += item.words
+      _ = shortest.swap_remove(item.section)
+    }
+  }
+
   for words in shortest.values().sorted() {
     if words <= max(budget, needed) { needed += words }
   }

@@ -1,5 +1,9 @@
 fn item(section: Size, words: Size, score: Score) -> Item { Item { section, words, score } }
 
+fn required(section: Size, words: Size) -> Item {
+  Item { section, words, score: 0, is_required: true }
+}
+
 test "two good items beat the single best one" {
   expect pack([item(0, 60, 10), item(0, 50, 7), item(0, 50, 7)], 100) == [1, 2]
 }
@@ -33,21 +37,45 @@ test "huge budgets and scores take no longer" {
   expect pack([huge, huge, huge], 1 << 41) == [0, 1]
 }
 
-// The numbers are small so that ties and exact fits are common.
+test "a required item is in at any cost in score, and stands for its section" {
+  expect pack([item(0, 5, 9), required(0, 6), item(0, 1, 0), item(1, 4, 1)], 10) == [1, 3]
+}
+
+test "a required item that's too long isn't left out" {
+  items = [item(0, 2, 9), required(1, 11)]
+  expect pack(items, 10) is none
+  expect next_workable_budget(items, 10) == 13
+}
+
+test "a section that fits alone is owed a place, however little the required items leave" {
+  items = [required(0, 4), required(0, 4), item(0, 1, 1), item(1, 3, 1)]
+  expect pack(items, 10) is none
+  expect next_workable_budget(items, 10) == 11
+}
+
+// The numbers are small so that ties and exact fits are common. A score of 6 stands for required.
 type SmallItem { section: Size, words: Size, score: Score }
-  where section < 4 and words <= 12 and score <= 5
+  where section < 4 and words <= 12 and score <= 6
+
+fn SmallItem.as_item(self) -> Item {
+  if @score == 6 { required(@section, @words) } else { item(@section, @words, @score) }
+}
 
 type SmallItems = List<SmallItem> where it.size <= 8
 type SmallBudget = Size where it <= 40
 
 fn sorted_items(drawn: SmallItems) -> List<Item> {
-  drawn.map(small => item(small.section, small.words, small.score)).sorted_by(one => one.section)
+  drawn.map(small => small.as_item()).sorted_by(one => one.section)
 }
 
 // Tries every subset, and returns those that the spec allows.
 fn allowed_subsets(items: [Item], budget: Int) -> List<List<Size>> {
   var subsets: List<List<Size>> = [[]]
-  for at in 0..items.size { subsets += subsets.map(subset => subset + [at]) }
+  for at, one in items {
+    longer = subsets.map(subset => subset + [at])
+    subsets = if one.is_required { longer } else { subsets + longer }
+  }
+
   subsets.filter(subset => {
     is_represented = items.all(one => {
       one.words > budget or subset.any(at => items[at].section == one.section)
@@ -68,6 +96,17 @@ test "the choice is as good as trying every subset" (drawn: SmallItems, budget: 
   expect allowed.has(chosen)
   expect chosen.sum(at => Int(items[at].score))
     == allowed.map(subset => subset.sum(at => Int(items[at].score))).max()
+}
+
+test "ties go as they would if each required item had a huge score" (
+  drawn: SmallItems,
+  budget: SmallBudget,
+) {
+  items = sorted_items(drawn)
+  chosen = pack(items, budget) else return
+  boosted =
+    items.map(one => item(one.section, one.words, if one.is_required { 99 } else { one.score }))
+  expect pack(boosted, budget) == chosen
 }
 
 test "the suggested budget is the first that works" (drawn: SmallItems, budget: SmallBudget) {
