@@ -150,6 +150,8 @@ fn pack(file: cli.File, options: Pack) {
       :nothing_to_pack => "there are no submissions to choose from"
       :nothing_fits => "every submission is longer than the budget"
       :crowded(workable) => "one item from each section won't fit. Raise the budget to {workable}, or skip a section's items"
+      :must_items_too_long(workable) => "the must items are longer than the budget. Raise the budget to {workable}, or mark fewer items must"
+      :crowded_with_must_items(workable) => "the must items and one item from each other section won't fit. Raise the budget to {workable}, or skip a section's items"
     })
   }
 

@@ -1,6 +1,7 @@
-// Mail for the other modules' tests.
+// Mail and marks for the other modules' tests.
 import extra/mbox
 import ./mailbox { Mailbox }
+import ./scores { Mark }
 
 // Returns one message as it's stored in an mbox file. `header` has any extra lines of its header.
 pub fn mail(subject: Str, text: Str, header: Str = "") -> Text {
@@ -32,3 +33,13 @@ pub fn file(content_type: Str, name: Str) -> Text {
 }
 
 pub fn plain(text: Str) -> Text { leaf("text/plain", text, "; charset=utf-8") }
+
+// Returns the mark as she'd write it on a sheet.
+pub fn written(mark: Mark) -> Text {
+  match mark {
+    :worth(:score(score)) => "{score}"
+    :worth(:must) => "must"
+    :skip => "skip"
+    :blank => "?"
+  }
+}

@@ -19,8 +19,19 @@ fn blank_lines(box: Mailbox, submissions: [Submission]) -> Text {
   unicode.format_table(rows, [:left, :left, :right])
 }
 
+// An item either competes by its score, or must run.
+pub type Value = score(Score) | must
+
 // A submission that the editor wants considered.
-pub data Candidate { submission: Submission, score: Score }
+pub data Candidate { submission: Submission, value: Value }
+
+// Returns what it adds to a draft's score.
+pub fn Candidate.score(self) -> Score {
+  match @value {
+    :score(score) => score
+    :must => 0
+  }
+}
 
 pub spec fn is_by_section(candidates: [Candidate]) -> Bool {
   every at in 1..candidates.size {
@@ -55,7 +66,7 @@ pub SheetError is Shown {
   }
 }
 
-pub type Mark = worth(Score) | skip | blank
+pub type Mark = worth(Value) | skip | blank
 
 // The line's first two words are this mark and this id.
 spec fn gives(line: Str, id: Str, mark: Mark) -> Bool {
@@ -65,7 +76,8 @@ spec fn gives(line: Str, id: Str, mark: Mark) -> Bool {
 
 pub spec fn is_written_as(mark: Mark, written: Str) -> Bool {
   match mark {
-    :worth(score) => written.parse_digits(10) is some(number) and number == score
+    :worth(:score(score)) => written.parse_digits(10) is some(number) and number == score
+    :worth(:must) => written.lower_ascii() == "must"
     :skip => written.lower_ascii() == "skip"
     :blank => true
   }
@@ -73,11 +85,11 @@ pub spec fn is_written_as(mark: Mark, written: Str) -> Bool {
 
 // Every submission needs a mark, so that one that arrived late isn't passed over unseen.
 pub fn apply(sheet: Str, box: Mailbox) -> Scored {
-  // Each candidate is one of the submissions, with the score that's written beside its own id.
+  // Each candidate is one of the submissions, with the score or must that's beside its own id.
   claim if succeeds {
     every candidate in result.candidates {
       box.submissions.has(candidate.submission) and any line in sheet.lines() {
-        gives(line, candidate.submission.id, :worth(candidate.score))
+        gives(line, candidate.submission.id, :worth(candidate.value))
       }
     }
   }
@@ -116,7 +128,7 @@ pub fn apply(sheet: Str, box: Mailbox) -> Scored {
     }
 
     match marks.swap_remove(submission.id) else :blank {
-      :worth(score) => candidates.push(Candidate { submission, score })
+      :worth(value) => candidates.push(Candidate { submission, value })
       :skip => {}
       :blank => unscored.push(submission)
     }
@@ -151,6 +163,7 @@ pub fn parse_mark(written: Str) -> Mark? {
   match written.lower_ascii() {
     "?" => :blank
     "skip" => :skip
-    else => :worth(try Score.of(try written.parse_digits(10)))
+    "must" => :worth(:must)
+    else => :worth(:score(try Score.of(try written.parse_digits(10))))
   }
 }

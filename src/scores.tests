@@ -1,4 +1,5 @@
 import random
+import ./samples { written }
 
 fn submission(id: Str) -> Submission {
   Submission { id, section: 0, title: "About {id}", body: "Hello", words: 1 }
@@ -9,7 +10,8 @@ fn two_items() -> Mailbox {
 }
 
 fn scores_from(sheet: Str) -> List<Text> {
-  apply(sheet, two_items()).candidates.map(one => "{one.submission.id}={one.score}")
+  apply(sheet, two_items()).candidates
+    .map(one => "{one.submission.id}={written(:worth(one.value))}")
 }
 
 test "a sheet that's filled in reads back" (score: Score) {
@@ -22,6 +24,10 @@ test "scores go by id, in any order and layout" {
 }
 
 test "a skipped item isn't a candidate" { expect scores_from("Skip aa\n3 bb") == ["bb=3"] }
+
+test "must stands in place of a score, in any case" {
+  expect scores_from("{each("must", "Must", "MUST")} aa\n3 bb") == ["aa=must", "bb=3"]
+}
 
 test "an item with no score is refused, with the line to fill in" {
   expect scores_from(each("1 aa", "1 aa\n? bb")) fails SheetError.unscored(
@@ -62,13 +68,7 @@ data SheetLine { id: Id, mark: Mark, layout: Layout }
 fn sheet_of(lines: [SheetLine]) -> Text {
   lines
     .map(line => {
-      written = match line.mark {
-        :worth(score) => "{score}"
-        :skip => "skip"
-        :blank => "?"
-      }
-
-      "{line.layout.before}{written}{line.layout.gap}{line.id.text}{line.layout.after}"
+      "{line.layout.before}{written(line.mark)}{line.layout.gap}{line.id.text}{line.layout.after}"
     })
     .join("")
 }
@@ -79,20 +79,20 @@ fn three_items() -> Mailbox {
 }
 
 test "each score lands on its own item, whatever the sheet's order and layout" (
-  marks: [(Score?, Layout); 4],
+  marks: [(Value?, Layout); 4],
   seed: u64,
 ) {
   var lines = List<SheetLine>(), expected = List<Candidate>()
-  for at, (score, layout) in marks {
+  for at, (given, layout) in marks {
     id = Id.all[at]
     lines.push(SheetLine {
       id,
-      mark: if score is some(value) { :worth(value) } else { :skip },
+      mark: if given is some(value) { :worth(value) } else { :skip },
       layout,
     })
 
-    if score is some(value) and id is not :gone {
-      expected.push(Candidate { submission: submission(id.text), score: value })
+    if given is some(value) and id is not :gone {
+      expected.push(Candidate { submission: submission(id.text), value })
     }
   }
 

@@ -5,8 +5,13 @@ import unicode
 import ./packing { Item }
 import ./scores { Candidate }
 
-// `workable_budget` is the next larger budget that has room for every section.
-pub type NoSelection = nothing_to_pack | nothing_fits | crowded(workable_budget: Size)
+// `workable_budget` is the next larger budget that has room for the must items and every section.
+pub type NoSelection =
+  | nothing_to_pack
+  | nothing_fits
+  | crowded(workable_budget: Size)
+  | must_items_too_long(workable_budget: Size)
+  | crowded_with_must_items(workable_budget: Size)
 
 // The claims read the candidates themselves, and not the items that are made from them for the
 // search. A selection is a list of positions, whose ascending order rules out repeats.
@@ -14,12 +19,17 @@ pub spec fn picked(candidates: [Candidate], picks: [Size]) -> [Candidate] {
   picks.filter(at => at < candidates.size).map(at => candidates[at])
 }
 
-pub spec fn score_of(chosen: [Candidate]) -> Int { chosen.sum(one => Int(one.score)) }
+pub spec fn score_of(chosen: [Candidate]) -> Int {
+  chosen.sum(one => if one.value is :score(score) { Int(score) } else { 0 })
+}
 
 pub spec fn is_allowed(candidates: [Candidate], budget: Int, picks: [Size]) -> Bool {
   chosen = picked(candidates, picks)
   packing.is_selection(picks, candidates.size)
     and chosen.sum(one => one.submission.words) <= budget
+    and (every at, candidate in candidates {
+      if candidate.value is :must { picks.has(at) }
+    })
     and every candidate in candidates {
       if candidate.submission.words <= budget {
         any one in chosen { one.submission.section == candidate.submission.section }
@@ -33,7 +43,14 @@ pub fn choose(candidates: [Candidate], budget: Size) -> List<Candidate> {
 
   claim if succeeds { result.sum(chosen => chosen.submission.words) <= budget }
 
-  // Nothing gets in that she didn't score, and no section that could fit is shut out.
+  // Nothing that she promised is left out.
+  claim if succeeds {
+    every candidate in candidates {
+      if candidate.value is :must { result.has(candidate) }
+    }
+  }
+
+  // Nothing gets in that she didn't ask for, and no section that could fit is shut out.
   claim if succeeds {
     result.size > 0 and every chosen in result { candidates.has(chosen) }
   }
@@ -63,7 +80,10 @@ pub fn choose(candidates: [Candidate], budget: Size) -> List<Candidate> {
   // The reason that's given for having no selection is the true one.
   claim (fails :nothing_to_pack) == candidates.is_empty()
   claim (fails :nothing_fits)
-    == (candidates.size > 0 and every one in candidates { one.submission.words > budget })
+    == (candidates.size > 0
+      and every one in candidates { one.submission.words > budget and one.value is not :must })
+  claim (fails :must_items_too_long(_))
+    == (candidates.filter(one => one.value is :must).sum(one => one.submission.words) > budget)
 
   if candidates.is_empty() { fail NoSelection.nothing_to_pack }
   items = candidates.map(as_item)
@@ -75,8 +95,17 @@ pub fn choose(candidates: [Candidate], budget: Size) -> List<Candidate> {
     items_stand_in(candidates, items, budget, picks)
   }
 
-  chosen = packing.pack(items, budget)
-    else fail NoSelection.crowded(packing.next_workable_budget(items, budget))
+  chosen = packing.pack(items, budget) else {
+    workable = packing.next_workable_budget(items, budget)
+    must_items = candidates.filter(one => one.value is :must)
+    if must_items.is_empty() { fail NoSelection.crowded(workable) }
+    if must_items.sum(one => one.submission.words) > budget {
+      fail NoSelection.must_items_too_long(workable)
+    }
+
+    fail NoSelection.crowded_with_must_items(workable)
+  }
+
   if chosen.is_empty() { fail NoSelection.nothing_fits }
   chosen.map(at => candidates[at])
 }
@@ -85,7 +114,8 @@ fn as_item(candidate: Candidate) -> Item {
   Item {
     section: candidate.submission.section,
     words: candidate.submission.words,
-    score: candidate.score,
+    score: candidate.score(),
+    is_required: candidate.value is :must,
   }
 }
 
@@ -107,14 +137,17 @@ pub fn summary(
       } else {
         "out"
       },
-      "score {candidate.score}",
+      match candidate.value {
+        :score(score) => "score {score}"
+        :must => "must"
+      },
       submission.words.with_noun("word", "words"),
       "[{section_names[submission.section]}] {submission.title}",
     ]
   })
 
   words = chosen.sum(candidate => candidate.submission.words)
-  score = chosen.sum(candidate => Int(candidate.score))
+  score = chosen.sum(candidate => Int(candidate.score()))
   unicode.format_table(rows, [:left, :left, :right])
     + "Chose {chosen.size} of {candidates.size}: {words} of {budget} words, with a score of {score}."
 }

@@ -1,8 +1,8 @@
 import ./mailbox { Submission }
 
-// The numbers are small so that ties and exact fits are common.
+// The numbers are small so that ties and exact fits are common. A score of 5 stands for must.
 type Small { section: Size, words: Size, score: u32 }
-  where section < 3 and 1 <= words <= 8 and score <= 4
+  where section < 3 and 1 <= words <= 8 and score <= 5
 
 type Smalls = List<Small> where it.size <= 7
 type SmallBudget = Size where it <= 24
@@ -12,7 +12,7 @@ fn candidates_from(drawn: [Small]) -> List<Candidate> {
   for at, Small { section, words, score } in drawn.sorted_by(small => small.section) {
     body = "word ".repeat(words)
     submission = Submission { id: "{at}", section, title: "Item", body, words }
-    candidates.push(Candidate { submission, score })
+    candidates.push(Candidate { submission, value: if score == 5 { :must } else { :score(score) } })
   }
 
   candidates
@@ -25,7 +25,8 @@ fn allowed_subsets(candidates: [Candidate], budget: Int) -> List<List<Candidate>
   var subsets: List<List<Candidate>> = [[]]
   for candidate in candidates { subsets += subsets.map(subset => subset + [candidate]) }
   fitting = candidates.filter(one => one.submission.words <= budget)
-  subsets.filter(subset => {
+  promised = candidates.filter(one => one.value is :must)
+  subsets.filter(subset => promised.all(one => subset.has(one))).filter(subset => {
     sections = subset.map(one => one.submission.section)
     words_in(subset) <= budget and fitting.all(one => sections.has(one.submission.section))
   })
@@ -33,7 +34,7 @@ fn allowed_subsets(candidates: [Candidate], budget: Int) -> List<List<Candidate>
 
 // A higher score is better, and then fewer words.
 fn rank(chosen: [Candidate]) -> (Int, Int) {
-  (chosen.sum(one => Int(one.score)), -words_in(chosen))
+  (chosen.sum(one => if one.value is :score(score) { Int(score) } else { 0 }), -words_in(chosen))
 }
 
 test "the choice is the best of every subset, and the shortest of the best" (
@@ -44,7 +45,9 @@ test "the choice is the best of every subset, and the shortest of the best" (
   allowed = allowed_subsets(candidates, budget).filter(subset => not subset.is_empty())
   chosen = choose(candidates, budget) catch reason {
     expect allowed.is_empty()
-    if reason is :crowded(workable) {
+    if reason is :crowded(workable)
+        | :must_items_too_long(workable)
+        | :crowded_with_must_items(workable) {
       expect choose(candidates, workable) succeeds
       for smaller in budget..workable { expect allowed_subsets(candidates, smaller).is_empty() }
     }

@@ -80,7 +80,7 @@ spec fn is_wanted(item: Item, box: Mailbox) -> Bool {
 }
 
 spec fn stands_for(candidate: Candidate, item: Item) -> Bool {
-  item.mark == :worth(candidate.score)
+  item.mark == :worth(candidate.value)
     and candidate.submission.body == item.text
     and candidate.submission.words == words.words_in(item.text)
 }
@@ -98,7 +98,7 @@ spec fn gives(line: Str, id: Str, mark: Mark) -> Bool {
 pub fn apply(sheet: Str, box: Mailbox) -> Scored {
   claim if succeeds and mailbox.is_well_formed(box) { scores.is_well_formed(result) }
 
-  // Each candidate is an item on the sheet, with the score on its line and the text below that.
+  // Each candidate is an item on the sheet, with the mark on its line and the text below that.
   claim if succeeds {
     every candidate in result.candidates {
       any item in parse(sheet.lines()) { is_wanted(item, box) and stands_for(candidate, item) }
@@ -155,7 +155,8 @@ pub fn apply(sheet: Str, box: Mailbox) -> Scored {
   Scored { section_names, candidates, unknown_ids }
 }
 
-// Returns the sections' names, and a candidate for each scored item, in the draft's order.
+// Returns the sections' names, and a candidate for each item that has a score or must, in the
+// draft's order.
 fn arrange(
   items: [Item],
   mailed: Map<Text, Submission>,
@@ -189,7 +190,7 @@ fn arrange(
 
     heading = heading_of(item, mailed.get(item.id), box)
     section = sections.place(heading.section)
-    :worth(score) = item.mark else continue
+    :worth(value) = item.mark else continue
     submission = Submission {
       id: candidate_id(item),
       section,
@@ -199,7 +200,7 @@ fn arrange(
     }
 
     if submission.words == 0 { fail SheetError.no_words(item.at + 1) }
-    candidates.push(Candidate { submission, score })
+    candidates.push(Candidate { submission, value })
   }
 
   candidates.sort_by(candidate => candidate.submission.section)

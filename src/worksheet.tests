@@ -1,5 +1,5 @@
 import codec
-import ./samples { leaf, mail, mailbox_of, multipart }
+import ./samples { leaf, mail, mailbox_of, multipart, written }
 
 fn fair_and_choir() -> Mailbox {
   mailbox_of([
@@ -66,7 +66,7 @@ fn read_back(sheet: Str, box: Mailbox = fair_and_parking()) -> List<Text> {
   scored = apply(sheet, box)
   scored.candidates.map(one => {
     Submission { section, title, body: text, words: count, .. } = one.submission
-    "{one.score}|{scored.section_names[section]}|{title}|{count}|{text}"
+    "{written(:worth(one.value))}|{scored.section_names[section]}|{title}|{count}|{text}"
   })
 }
 
@@ -138,7 +138,7 @@ test "a bad @@ line is refused" {
 }
 
 test "a @@ line with no heading is refused, whatever its mark and id" {
-  mark = each("5", "skip", "?")
+  mark = each("5", "must", "skip", "?")
   id = each(parking, "new", "00")
   unseen = each("", " \t\u{a0}", " \u{200b}")
   expect read_back("@@ 1 {fair} A\nCome\n@@ {mark} {id}{unseen}\nMore") fails SheetError.bad_line(3)
@@ -154,9 +154,9 @@ test "text before the first item is refused" {
   expect read_back("# mine\n\n{line}\n@@ 1 {fair} A\nCome") fails SheetError.stray_text(3)
 }
 
-test "a scored item has to have words" {
+test "an item that has a score or must has to have words" {
   expect read_back(
-    "\n@@ 0 {fair} A\n{each("", "...\n", "@@# 3 words\n")}@@ skip {parking} B"
+    "\n@@ {each("0", "must")} {fair} A\n{each("", "...\n", "@@# 3 words\n")}@@ skip {parking} B"
   ) fails SheetError.no_words(2)
 }
 
@@ -210,13 +210,13 @@ fn encoded_part(text: Str) -> Text {
 
 fn encoded(text: Str) -> Text { "=?utf-8?b?{codec.base64(text)}?=" }
 
-// A score of none stands for skip.
+// A value of none stands for skip.
 data Sent {
   sender: List<Piece>,
   subject: List<Piece>,
   text: List<Piece>,
   second_part: Text,
-  score: u32?,
+  value: scores.Value?,
 }
 
 fn Sent.stored(self) -> Text {
@@ -225,7 +225,9 @@ fn Sent.stored(self) -> Text {
   "From - Mon Jan  4 09:00:00 2027\n{header}\n{content}\n\n"
 }
 
-fn written(score: u32?) -> Text { score.map(value => "{value}") else "skip" }
+fn Sent.mark(self) -> Mark {
+  if @value is some(value) { :worth(value) } else { :skip }
+}
 
 // Scores both kinds of sheet alike. A draft is made from what's compared here, and the budget.
 fn expect_same_as_short_sheet(box: Mailbox, marks: [Text]) {
@@ -244,7 +246,7 @@ test "a worksheet that's only scored reads as the short sheet does, whatever was
   sent: List<Sent>,
 ) {
   box = mailbox_of(sent.map(one => one.stored()))
-  expect_same_as_short_sheet(box, sent.map(one => written(one.score)))
+  expect_same_as_short_sheet(box, sent.map(one => written(one.mark())))
 }
 
 test "a heading or a text that would change if it were read as mail again comes back the same" {

@@ -16,7 +16,8 @@ proof fn items_stand_in(candidates: [Candidate], items: [Item], budget: Size, pi
   require every at, item in items {
     item.section == candidates[at].submission.section
       and item.words == candidates[at].submission.words
-      and item.score == candidates[at].score
+      and item.score == candidates[at].score()
+      and item.is_required == (candidates[at].value is :must)
   }
 
   claim is_judged_alike(candidates, items, budget, picks)
