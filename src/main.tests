@@ -1159,3 +1159,17 @@ test "there's no draft without a must item, or without a section that they crowd
     expect preview(meeting_week(), sheet, 15).exit_code == 0
   })
 }
+
+test "must on an id that isn't in the mailbox is refused, on either kind of sheet" with scenarios {
+  sheet = each(
+    "5 1e6ee32d\nmust 0badc0de\n",
+    "@@ 5 1e6ee32d [Events] Fair\nCome\n@@ must 0badc0de [Ads] Paid\nBuy now\n",
+  )
+
+  stderr = "digest: sheet: these ids have must, but aren't in the mailbox: 0badc0de\n"
+  with_tool(() => {
+    refused = CommandResult { exit_code: 2, stderr }
+    expect preview([mail("[Events] Fair", "Saturday at ten.")], sheet, 20) == refused
+    expect run_command("pack mail -s sheet -b 20") == refused
+  })
+}

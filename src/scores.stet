@@ -54,16 +54,25 @@ pub spec fn is_well_formed(scored: Scored) -> Bool {
 }
 
 // `unscored` holds the lines that the sheet lacks.
-pub type SheetError = bad_line(Size) | repeated_id(Size) | unscored(Text)
+pub type SheetError =
+  | bad_line(Size)
+  | repeated_id(Size)
+  | unknown_must(ids: List<Text>)
+  | unscored(Text)
 
 pub SheetError is Shown {
   fn text(self) -> Text {
     match self {
       :bad_line(number) => "line {number} should begin with a score (a whole number from 0 to {u32.max_value()}, or skip) and an id"
       :repeated_id(number) => "line {number} has an id that's already on the sheet"
+      :unknown_must(ids) => unknown_must_message(ids)
       :unscored(lines) => "these items need a score, or skip:\n{lines.trim_end()}"
     }
   }
+}
+
+pub fn unknown_must_message(ids: [Text]) -> Text {
+  "these ids have must, but aren't in the mailbox: {ids.join(", ")}"
 }
 
 pub type Mark = worth(Value) | skip | blank
@@ -134,6 +143,9 @@ pub fn apply(sheet: Str, box: Mailbox) -> Scored {
     }
   }
 
+  // This comes first, since a mistyped id also leaves its item unscored.
+  unknown_must = marks.keys().filter(id => marks.get(id) == :worth(:must))
+  if not unknown_must.is_empty() { fail SheetError.unknown_must(unknown_must.sorted()) }
   if not unscored.is_empty() { fail SheetError.unscored(blank_lines(box, unscored)) }
   Scored { section_names: box.section_names, candidates, unknown_ids: marks.keys().sorted() }
 }

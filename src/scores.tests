@@ -48,6 +48,12 @@ test "ids that aren't in the mailbox are reported" {
   expect apply("1 aa\n2 bb\n3 cc", two_items()).unknown_ids == ["cc"]
 }
 
+test "must on ids that aren't in the mailbox is refused, ahead of an item that's unscored" {
+  expect scores_from(
+    "MUST new\n1 aa\n2 dd\nmust cc\n{each("must bb", "")}"
+  ) fails SheetError.unknown_must(["cc", "new"])
+}
+
 // `gone` isn't in the mailbox. The others begin alike, and one looks like a score.
 table Id | text: Str {
   short  | "12"
@@ -64,6 +70,8 @@ table Layout      | before: Str       | gap: Str | after: Str {
 }
 
 data SheetLine { id: Id, mark: Mark, layout: Layout }
+
+fn SheetLine.is_unknown_must(self) -> Bool { @id is :gone and @mark is :worth(:must) }
 
 fn sheet_of(lines: [SheetLine]) -> Text {
   lines
@@ -98,13 +106,17 @@ test "each score lands on its own item, whatever the sheet's order and layout" (
 
   var rng = random.new(seed)
   rng.shuffle(edit lines)
-  expect apply(sheet_of(lines), three_items())
-    == Scored { section_names: ["Events"], candidates: expected, unknown_ids: ["12a"] }
+  if lines.any(line => line.is_unknown_must()) {
+    expect apply(sheet_of(lines), three_items()) fails SheetError.unknown_must(["12a"])
+  } else {
+    expect apply(sheet_of(lines), three_items())
+      == Scored { section_names: ["Events"], candidates: expected, unknown_ids: ["12a"] }
+  }
 }
 
 type SheetLines = List<SheetLine> where it.size <= 5
 
-test "a sheet is refused just when it repeats an id or leaves an item unmarked" (
+test "a sheet is refused just when it repeats an id, has must on an unknown one or lacks a mark" (
   lines: SheetLines,
 ) {
   unmarked = three_items().submissions.filter(one => {
@@ -114,6 +126,8 @@ test "a sheet is refused just when it repeats an id or leaves an item unmarked" 
   sheet = sheet_of(lines)
   if Set.of(lines.map(line => line.id)).size < lines.size {
     expect apply(sheet, three_items()) fails SheetError.repeated_id(_)
+  } else if lines.any(line => line.is_unknown_must()) {
+    expect apply(sheet, three_items()) fails SheetError.unknown_must(["12a"])
   } else if unmarked.is_empty() {
     expect apply(sheet, three_items()) succeeds
   } else {

@@ -43,6 +43,7 @@ pub type SheetError =
   | bad_line(Size)
   | repeated_id(Size)
   | stray_text(Size)
+  | unknown_must(ids: List<Text>)
   | no_words(Size)
   | unfinished(unscored: List<Text>, missing: Text)
 
@@ -53,6 +54,7 @@ pub SheetError is Shown {
       :bad_line(number) => "line {number} should have @@, a score (a whole number from 0 to {u32.max_value()}, or skip), an id and a heading"
       :repeated_id(number) => "line {number} has an id that's already on the sheet"
       :stray_text(number) => "line {number} has text before the first item"
+      :unknown_must(ids) => scores.unknown_must_message(ids)
       :no_words(number) => "line {number} scores an item that has no words"
       :unfinished(unscored, missing) => {
         var lines = List<Text>()
@@ -130,6 +132,14 @@ pub fn apply(sheet: Str, box: Mailbox) -> Scored {
   items = parse(lines)
   mailed = Map.of(box.submissions, submission => (submission.id, submission))
   known = items.filter(item => item.id == own_id or mailed.has(item.id))
+
+  // This comes first, since a mistyped id also leaves its item missing.
+  unknown_must = items.filter(
+    item => item.mark is :worth(:must) and item.id != own_id and not mailed.has(item.id)
+  )
+  if not unknown_must.is_empty() {
+    fail SheetError.unknown_must(unknown_must.map(item => item.id).sorted())
+  }
 
   (section_names, candidates) = arrange(known, mailed, box)
 

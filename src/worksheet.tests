@@ -122,6 +122,12 @@ test "an item that isn't in the mailbox is reported, and otherwise ignored" {
   expect apply(sheet, fair_and_parking()).unknown_ids == ["00"]
 }
 
+test "must on ids that aren't in the mailbox is refused, ahead of items that are unfinished" {
+  gone = "@@ Must NEW Mine\nText\n@@ 9 01 Gone\n@@ must 00 No words\n@@ must new Mine\nText"
+  rest = each("@@ must {fair} A\nCome\n@@ skip {parking} B", "@@ ? {fair} A", "@@ 1 {fair} A")
+  expect read_back("{gone}\n{rest}") fails SheetError.unknown_must(["00", "NEW"])
+}
+
 test "a bad @@ line is refused" {
   line = each(
     "@@",
