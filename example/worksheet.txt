@@ -1,4 +1,4 @@
-# Replace each ? with a whole number (higher is better), or with skip.
+# Replace each ? with a whole number (higher is better), or with must or skip.
 
 @@ 6 67a26498 [Events] Bake sale
 @@# 10 words, from Ann <ann@example.org>

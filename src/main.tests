@@ -111,7 +111,7 @@ fn unchanged_note(budget: Int, file: Str) -> Text {
 
 test "list prints a score sheet" with scenarios {
   sheet = """
-    # Replace each ? with a whole number (higher is better), or with skip.
+    # Replace each ? with a whole number (higher is better), or with must or skip.
     ?  2a338f26  4 words  [Events] Bake sale
     ?  c98d3873  6 words  [Events] Choir
     ?  78d5eb2c  2 words  [Lost pets] Tabby
@@ -124,7 +124,7 @@ test "list prints a score sheet" with scenarios {
 
 test "list --text prints a worksheet, with the same warnings" with scenarios {
   sheet = """
-    # Replace each ? with a whole number (higher is better), or with skip.
+    # Replace each ? with a whole number (higher is better), or with must or skip.
 
     @@ ? 2a338f26 [Events] Bake sale
     @@# 4 words
@@ -315,7 +315,7 @@ test "a sheet from an earlier export shows what has come and gone" with scenario
     write_file("marks", "5 2a338f26\n9 c98d3873\n")
     expect run_command(pack_eight) == CommandResult {
       exit_code: 2,
-      stderr: "digest: marks: these items need a score, or skip:\n?  78d5eb2c  2 words  [Lost pets] Tabby\n",
+      stderr: "digest: marks: these items need a score, must or skip:\n?  78d5eb2c  2 words  [Lost pets] Tabby\n",
     }
   })
 }
@@ -327,7 +327,7 @@ test "a sheet or a draft that can't be read is reported" with scenarios {
     ("pack week.mbox -s twice -b 8", "twice: line 4 has an id that's already on the sheet"),
     (
       "pack week.mbox -s bad -b 8",
-      "bad: line 4 should begin with a score (a whole number from 0 to 4294967295, or skip) and an id",
+      "bad: line 4 should begin with a score (a whole number from 0 to 4294967295, must or skip) and an id",
     ),
   )
 
@@ -769,7 +769,7 @@ test "a worksheet that's refused gives no draft, and says what to mend" with sce
     mail("[Letters] Parking", "We need more of it."),
   ]
   fair = "# Mine\n\n@@ 5 1e6ee32d [Events] Fair\nSaturday at ten.\n\n"
-  unscored = "these items need a score, or skip:\n@@ ? 1e6ee32d [Events] Fair"
+  unscored = "these items need a score, must or skip:\n@@ ? 1e6ee32d [Events] Fair"
   missing = "these items aren't on the worksheet, so paste them in:\n\n"
     + "@@ ? 133436e9 [Letters] Parking\n@@# 5 words\nWe need more of it."
 
@@ -789,11 +789,11 @@ test "a worksheet that's refused gives no draft, and says what to mend" with sce
     ("Hello\n{fair}", "line 1 has text before the first item"),
     (
       "{fair}@@ high 133436e9 Parking",
-      "line 6 should have @@, a score (a whole number from 0 to 4294967295, or skip), an id and a heading",
+      "line 6 should have @@, a score (a whole number from 0 to 4294967295, must or skip), an id and a heading",
     ),
     (
       fair.replace(" [Events] Fair", ""),
-      "line 3 should have @@, a score (a whole number from 0 to 4294967295, or skip), an id and a heading",
+      "line 3 should have @@, a score (a whole number from 0 to 4294967295, must or skip), an id and a heading",
     ),
   )
 

@@ -4,7 +4,8 @@ import ./mailbox { Mailbox, Submission }
 import ./packing { Score }
 import ./words
 
-pub const instructions = "# Replace each ? with a whole number (higher is better), or with skip.\n"
+pub const instructions =
+  "# Replace each ? with a whole number (higher is better), or with must or skip.\n"
 
 pub fn blank_sheet(box: Mailbox) -> Text { instructions + blank_lines(box, box.submissions) }
 
@@ -63,10 +64,10 @@ pub type SheetError =
 pub SheetError is Shown {
   fn text(self) -> Text {
     match self {
-      :bad_line(number) => "line {number} should begin with a score (a whole number from 0 to {u32.max_value()}, or skip) and an id"
+      :bad_line(number) => "line {number} should begin with a score (a whole number from 0 to {u32.max_value()}, must or skip) and an id"
       :repeated_id(number) => "line {number} has an id that's already on the sheet"
       :unknown_must(ids) => unknown_must_message(ids)
-      :unscored(lines) => "these items need a score, or skip:\n{lines.trim_end()}"
+      :unscored(lines) => "these items need a score, must or skip:\n{lines.trim_end()}"
     }
   }
 }

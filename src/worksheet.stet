@@ -51,14 +51,17 @@ pub type SheetError =
 pub SheetError is Shown {
   fn text(self) -> Text {
     match self {
-      :bad_line(number) => "line {number} should have @@, a score (a whole number from 0 to {u32.max_value()}, or skip), an id and a heading"
+      :bad_line(number) => "line {number} should have @@, a score (a whole number from 0 to {u32.max_value()}, must or skip), an id and a heading"
       :repeated_id(number) => "line {number} has an id that's already on the sheet"
       :stray_text(number) => "line {number} has text before the first item"
       :unknown_must(ids) => scores.unknown_must_message(ids)
       :no_words(number) => "line {number} scores an item that has no words"
       :unfinished(unscored, missing) => {
         var lines = List<Text>()
-        if not unscored.is_empty() { lines += ["these items need a score, or skip:"] + unscored }
+        if not unscored.is_empty() {
+          lines += ["these items need a score, must or skip:"] + unscored
+        }
+
         if not missing.is_empty() {
           lines.push("these items aren't on the worksheet, so paste them in:")
         }

@@ -15,7 +15,7 @@ fn fair_and_choir() -> Mailbox {
 
 test "each item is printed with its count, its sender and its text" {
   expect blank_sheet(fair_and_choir()) == """
-    # Replace each ? with a whole number (higher is better), or with skip.
+    # Replace each ? with a whole number (higher is better), or with must or skip.
 
     @@ ? 4b11eff9 [Events] Fair
     @@# 12 words, from Zoé <zoe@example.org>
