@@ -558,9 +558,22 @@ test "two runs at once keep their own drafts" with scenarios {
   })
 }
 
-// The numbers are small so that ties and exact fits are common. A score of 4 stands for skip.
+// The numbers are small so that ties and exact fits are common. A score of 4 stands for skip,
+// and 5 for must.
 type Sent { section: Size, words: Size, score: Size }
-  where section < 3 and 1 <= words <= 4 and score <= 4
+  where section < 3 and 1 <= words <= 4 and score <= 5
+
+fn Sent.mark(self) -> Text {
+  match @score {
+    4 => "skip"
+    5 => "must"
+    else => "{@score}"
+  }
+}
+
+fn Sent.points(self) -> Size {
+  if @score < 4 { @score } else { 0 }
+}
 
 type Week = List<Sent> where it.size <= 5
 type SmallBudget = Size where 1 <= it <= 12
@@ -572,10 +585,12 @@ fn text_of(at: Size, item: Sent) -> Text { "item-{at} ".repeat(item.words).trim_
 fn allowed_subsets(sent: Week, budget: Size) -> List<List<Size>> {
   var subsets: List<List<Size>> = [[]]
   for at, item in sent {
-    if item.score < 4 { subsets += subsets.map(subset => subset + [at]) }
+    longer = subsets.map(subset => subset + [at])
+    if item.score < 4 { subsets += longer }
+    if item.score == 5 { subsets = longer }
   }
 
-  fitting = sent.filter(item => item.score < 4 and item.words <= budget)
+  fitting = sent.filter(item => item.score != 4 and item.words <= budget)
   subsets.filter(subset => {
     1 <= subset.sum(at => sent[at].words) <= budget
       and fitting.all(item => subset.any(at => sent[at].section == item.section))
@@ -597,7 +612,7 @@ test "from the mailbox to the clipboard, the digest is the best that's allowed" 
     for at, item in sent {
       line =
         listed.lines().first_where(one => one.ends_with("Title {at}")) else panic("it's listed")
-      sheet.add(line.replace("?", if item.score == 4 { "skip" } else { "{item.score}" }) + "\n")
+      sheet.add(line.replace("?", item.mark()) + "\n")
     }
 
     write_file("sheet", sheet)
@@ -620,8 +635,8 @@ test "from the mailbox to the clipboard, the digest is the best that's allowed" 
     }
 
     expect allowed.has(chosen.sorted())
-    expect chosen.sum(at => sent[at].score)
-      == allowed.map(subset => subset.sum(at => sent[at].score)).max()
+    expect chosen.sum(at => sent[at].points())
+      == allowed.map(subset => subset.sum(at => sent[at].points())).max()
     expect ran.exit_code == 0
     expect ran.stdout.lines().last()
       == "Copied to the clipboard: {chosen.sum(at => sent[at].words)} of {budget} words."
@@ -954,8 +969,9 @@ test "from a worksheet to the clipboard, the digest is the best for the words th
     listed = run_command("list --text mail").stdout.lines().map(line => copy line)
     for at, one in edits {
       id = listed.first_where(line => line.ends_with("Mail {at}"))?.words().get(2) else "new"
-      mark = if one.left.score == 4 { "skip" } else { "{one.left.score}" }
-      sheet.add("@@ {mark} {id} [{one.section_name()}] Title {at}\n{text_of(at, one.left)}\n")
+      sheet.add(
+        "@@ {one.left.mark()} {id} [{one.section_name()}] Title {at}\n{text_of(at, one.left)}\n"
+      )
     }
 
     write_file("sheet", sheet)
@@ -970,8 +986,8 @@ test "from a worksheet to the clipboard, the digest is the best for the words th
 
     chosen = allowed.first_where(subset => draft_of(edits, subset) == digest)
     expect ran.exit_code == 0 and chosen is not none
-    expect chosen?.sum(at => left[at].score)
-      == allowed.map(subset => subset.sum(at => left[at].score)).max()
+    expect chosen?.sum(at => left[at].points())
+      == allowed.map(subset => subset.sum(at => left[at].points())).max()
   })
 }
 

@@ -34,6 +34,20 @@ expect_filled() {
   cmp expected out
 }
 
+# Takes a budget and N, and marks every Nth item must on the sheets that expect_filled left. Those
+# are all in, and the others still fill the budget, so the score is the words that are left.
+expect_filled_around_must() {
+  awk -v every="$2" 'NR % every == 0 { $1 = "must" } 1' scores > must-scores
+  awk -v every="$2" '$1 == "@@" && ++item % every == 0 { $2 = "must" } 1' worksheet > must-worksheet
+  count=$(grep -c '^must' must-scores)
+  left=$(awk -v every="$2" -v left="$1" 'NR % every == 0 { left -= $1 } END { print left }' scores)
+  "$PROGRAM" pack mailbox --scores must-scores --budget "$1" --preview > expected
+  grep -qF "$1 of $1 words, with a score of $left." expected || { grep ^Chose expected; exit 1; }
+  [ "$(grep -c '^in  *must ' expected)" = "$count" ] || { echo "a must item is left out"; exit 1; }
+  "$PROGRAM" pack mailbox --scores must-worksheet --budget "$1" --preview > out
+  cmp expected out
+}
+
 # Many items, and one with a 40 MB attachment.
 {
   messages 3000 13 400
@@ -44,7 +58,9 @@ expect_filled() {
   printf -- '--b--\n'
 } > mailbox
 expect_filled 10000
+expect_filled_around_must 10000 100
 
 # Every item has a section of its own, so all of them are chosen.
 messages 200000 200000 1 > mailbox
 expect_filled 200000
+expect_filled_around_must 200000 2
