@@ -93,6 +93,8 @@ pub fn pack(items: [Item], budget: Size) -> List<Size>? {
     taken = with_item(open, at, item, budget)
     if item.is_required {
       // Only the plans that took it are left, and it represents their section.
+      proof requiring_item(items, budget, at, open, taken, section)
+      proof requiring_item(items, budget, at, open, taken, section + 1)
       open = taken
       complete = taken
       continue

@@ -23,6 +23,10 @@ pub spec fn score_of(chosen: [Candidate]) -> Int {
   chosen.sum(one => if one.value is :score(score) { Int(score) } else { 0 })
 }
 
+spec fn must_words(candidates: [Candidate]) -> Int {
+  candidates.filter(one => one.value is :must).sum(one => one.submission.words)
+}
+
 pub spec fn is_allowed(candidates: [Candidate], budget: Int, picks: [Size]) -> Bool {
   chosen = picked(candidates, picks)
   packing.is_selection(picks, candidates.size)
@@ -82,8 +86,7 @@ pub fn choose(candidates: [Candidate], budget: Size) -> List<Candidate> {
   claim (fails :nothing_fits)
     == (candidates.size > 0
       and every one in candidates { one.submission.words > budget and one.value is not :must })
-  claim (fails :must_items_too_long(_))
-    == (candidates.filter(one => one.value is :must).sum(one => one.submission.words) > budget)
+  claim (fails :must_items_too_long(_)) == (must_words(candidates) > budget)
 
   if candidates.is_empty() { fail NoSelection.nothing_to_pack }
   items = candidates.map(as_item)
@@ -106,6 +109,7 @@ pub fn choose(candidates: [Candidate], budget: Size) -> List<Candidate> {
     fail NoSelection.crowded_with_must_items(workable)
   }
 
+  proof must_words_count(candidates, chosen, candidates.size)
   if chosen.is_empty() { fail NoSelection.nothing_fits }
   chosen.map(at => candidates[at])
 }

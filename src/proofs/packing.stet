@@ -20,6 +20,7 @@ spec fn covers(items: [Item], budget: Int, picks: [Size], limit: Int) -> Bool {
 spec fn is_partial(items: [Item], budget: Int, picks: [Size], count: Int, limit: Int) -> Bool {
   is_selection(picks, count)
     and total_words(items, picks) <= budget
+    and has_required(items, picks, count)
     and covers(items, budget, picks, limit)
 }
 
@@ -115,6 +116,36 @@ proof fn dropping_last(items: [Item], budget: Size, at: Size, rival: [Size], lim
   claim total_score(items, rival) == total_score(items, rival[..rival.size - 1]) + items[at].score
 }
 
+// Every rival ends with a required item, so the plans that took it are enough.
+proof fn requiring_item(
+  items: [Item],
+  budget: Size,
+  at: Size,
+  open: [Plan],
+  taken: [Plan],
+  limit: Int,
+) {
+  require at < items.size
+    and items[at].is_required
+    and items[at].section <= limit <= items[at].section + 1
+  require is_frontier(items, budget, open, at, items[at].section)
+  require is_extension(taken, open, at, items[at], budget)
+
+  claim is_frontier(items, budget, taken, at + 1, limit)
+
+  prove every longer in taken { is_real(items, budget, longer, at + 1, limit) } by {
+    if open.first_where(plan => extends(longer, plan, at, items[at])) is some(plan) {
+      extension_is_real(items, budget, at, plan, longer, limit)
+    }
+  }
+
+  prove every rival: List<Size> {
+    if is_partial(items, budget, rival, at + 1, limit) { matches(items, taken, rival) }
+  } by {
+    dropping_last(items, budget, at, rival, limit)
+  }
+}
+
 proof fn adding_item(
   items: [Item],
   budget: Size,
@@ -127,7 +158,7 @@ proof fn adding_item(
 ) {
   require at < items.size and items[at].section <= limit <= items[at].section + 1
   require is_frontier(items, budget, open, at, items[at].section)
-  require is_frontier(items, budget, before, at, limit)
+  require not items[at].is_required and is_frontier(items, budget, before, at, limit)
   require is_extension(taken, open, at, items[at], budget) and is_merger(after, before, taken)
 
   claim is_frontier(items, budget, after, at + 1, limit)

@@ -27,3 +27,21 @@ proof fn items_stand_in(candidates: [Candidate], items: [Item], budget: Size, pi
   prove chosen.sum(one => one.submission.words) == packing.total_words(items, picks)
   prove score_of(chosen) == packing.total_score(items, picks)
 }
+
+// A selection from the first `count` candidates that has their must items has their words too.
+proof fn must_words_count(candidates: [Candidate], picks: [Size], count: Size) {
+  require count <= candidates.size and packing.is_selection(picks, count)
+  require every at in 0..count {
+    if candidates[at].value is :must { picks.has(at) }
+  }
+
+  decreases count
+
+  claim must_words(candidates[..count])
+    <= picked(candidates, picks).sum(one => one.submission.words)
+
+  if count > 0 {
+    earlier = if picks.last() == count - 1 { picks[..picks.size - 1] } else { picks }
+    must_words_count(candidates, earlier, count - 1)
+  }
+}
