@@ -115,12 +115,15 @@ fn pack(file: cli.File, options: Pack) {
       and candidates == scored.candidates
   }
 
-  // The draft that's opened is laid out from the chosen items. Left untouched, it has exactly their
-  // words, and so is within the budget.
+  // The draft that's opened is laid out from the chosen items, which include every must item. Left
+  // untouched, it has exactly their words, and so is within the budget.
   claim before editing.edit_and_copy(text, budget) {
     budget == options.budget
       and last read_scores returned scored
       and last selection.choose returned chosen
+      and (every one in scored.candidates {
+        if one.value is :must { chosen.has(one) }
+      })
       and draft.shows(text, scored.section_names, chosen.map(one => one.submission))
       and text.utf8() is some(untouched)
       and if draft.count_words(untouched) returns words {

@@ -84,12 +84,18 @@ spec fn gives(line: Str, id: Str, mark: Mark) -> Bool {
   fields.size >= 2 and fields[1] == id and is_written_as(mark, fields[0])
 }
 
+// The line says must, and this is the id that follows.
+spec fn promised_id(line: Str) -> Str? {
+  fields = unicode.words(line)
+  if fields.size >= 2 and fields[0].lower_ascii() == "must" { fields[1] } else { none }
+}
+
 pub spec fn is_written_as(mark: Mark, written: Str) -> Bool {
   match mark {
     :worth(:score(score)) => written.parse_digits(10) is some(number) and number == score
     :worth(:must) => written.lower_ascii() == "must"
     :skip => written.lower_ascii() == "skip"
-    :blank => true
+    :blank => written.lower_ascii() == "?"
   }
 }
 
@@ -112,6 +118,15 @@ pub fn apply(sheet: Str, box: Mailbox) -> Scored {
     }
   }
 
+  // No line with must is ignored.
+  claim if succeeds {
+    every line in sheet.lines() {
+      if promised_id(line) is some(id) {
+        any one in result.candidates { one.submission.id == id and one.value is :must }
+      }
+    }
+  }
+
   // No submission is a candidate twice, and no score is used for two.
   claim if succeeds {
     every later, one in result.candidates {
@@ -125,7 +140,15 @@ pub fn apply(sheet: Str, box: Mailbox) -> Scored {
   claim if succeeds and mailbox.is_by_section(box.submissions) { is_by_section(result.candidates) }
 
   var marks = parse(sheet), candidates = List<Candidate>(), unscored = List<Submission>()
+  spec all_marks = marks
   for at, submission in box.submissions {
+    invariant every id, mark in all_marks {
+      if mark is :worth(:must) {
+        marks.get(id) == mark
+          or any one in candidates { one.submission.id == id and one.value is :must }
+      }
+    }
+
     // A mark is removed when it's used, so no later submission can have it.
     invariant every one in candidates {
       box.submissions.has(one.submission) and not marks.has(one.submission.id)
@@ -147,6 +170,7 @@ pub fn apply(sheet: Str, box: Mailbox) -> Scored {
   // This comes first, since a mistyped id also leaves its item unscored.
   unknown_must = marks.keys().filter(id => marks.get(id) == :worth(:must))
   if not unknown_must.is_empty() { fail SheetError.unknown_must(unknown_must.sorted()) }
+  prove every _, mark in marks { mark is not :worth(:must) }
   if not unscored.is_empty() { fail SheetError.unscored(blank_lines(box, unscored)) }
   Scored { section_names: box.section_names, candidates, unknown_ids: marks.keys().sorted() }
 }
@@ -156,6 +180,12 @@ fn parse(sheet: Str) -> Map<Text, Mark> {
   claim if succeeds {
     every id, mark in result {
       any line in sheet.lines() { gives(line, id, mark) }
+    }
+  }
+
+  claim if succeeds {
+    every line in sheet.lines() {
+      if promised_id(line) is some(id) { result.get(id) == :worth(:must) }
     }
   }
 

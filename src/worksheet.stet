@@ -119,6 +119,15 @@ pub fn apply(sheet: Str, box: Mailbox) -> Scored {
     }
   }
 
+  // No item with must is ignored, whatever its id.
+  claim if succeeds {
+    every item in parse(sheet.lines()) {
+      if item.mark is :worth(:must) {
+        any candidate in result.candidates { stands_for(candidate, item) }
+      }
+    }
+  }
+
   // No item is a candidate twice.
   claim if succeeds {
     result.candidates.size == parse(sheet.lines()).count(item => is_wanted(item, box))
