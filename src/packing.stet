@@ -94,6 +94,8 @@ pub fn pack(items: [Item], budget: Size) -> List<Size>? {
     if item.is_required {
       // Only the plans that took it are left, and it represents their section.
       proof requiring_item(items, budget, at, open, taken, section)
+
+      // So the same plans are the frontier for `complete` too.
       proof requiring_item(items, budget, at, open, taken, section + 1)
       open = taken
       complete = taken

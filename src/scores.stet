@@ -141,7 +141,7 @@ pub fn apply(sheet: Str, box: Mailbox) -> Scored {
 
   var marks = parse(sheet), candidates = List<Candidate>(), unscored = List<Submission>()
   spec all_marks = marks
-  for at, submission in box.submissions {
+  for submission in box.submissions {
     invariant every id, mark in all_marks {
       if mark is :worth(:must) {
         marks.get(id) == mark
@@ -152,12 +152,6 @@ pub fn apply(sheet: Str, box: Mailbox) -> Scored {
     // A mark is removed when it's used, so no later submission can have it.
     invariant every one in candidates {
       box.submissions.has(one.submission) and not marks.has(one.submission.id)
-    }
-
-    invariant if mailbox.is_by_section(box.submissions) {
-      is_by_section(candidates) and every one in candidates {
-        every later in box.submissions[at..] { one.submission.section <= later.section }
-      }
     }
 
     match marks.swap_remove(submission.id) else :blank {

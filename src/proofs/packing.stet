@@ -141,8 +141,6 @@ proof fn requiring_item(
 
   prove every rival: List<Size> {
     if is_partial(items, budget, rival, at + 1, limit) { matches(items, taken, rival) }
-  } by {
-    dropping_last(items, budget, at, rival, limit)
   }
 }
 
