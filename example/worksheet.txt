@@ -17,5 +17,5 @@ Smudge was last seen on Mill Lane. Please call 555-0142.
 The council voted 5-2 to spend $12,000 on the footbridge.
 Work starts in mid-March.
 
-@@ 7 new [Council] From the minutes
+@@ must new [Council] From the minutes
 The footbridge will be mended in March, for $12,000.
