@@ -414,3 +414,22 @@ test "each document in a message is either in its text or warned of, in order" (
       )
     })
 }
+
+const bobs_message =
+  "From bob@example.org Tue Jan  5 09:00:00 2027\nSubject: [Pets] Cat\n\nSmudge is lost.\n"
+
+const fair_hides_another =
+  "message 1 ([Events] Fair) may have another message inside it, so check the mailbox"
+
+test "a message that's joined to the last line of the one before gets a warning" {
+  box = mailbox_of(["{separator}Subject: [Events] Fair\n\nSaturday at ten.", bobs_message])
+  expect sheet_of(box) == ["1de8e9d6 15"]
+  expect warnings_of(box) == [fair_hides_another]
+}
+
+test "a message that has a byte order mark before its From gets a warning" {
+  fair = mail_of("[Events] Fair", multipart("mixed", [plain("Saturday at ten.")]))
+  box = mailbox_of([fair, "\u{feff}", bobs_message])
+  expect sheet_of(box) == ["1e6ee32d 3"]
+  expect warnings_of(box) == [fair_hides_another]
+}
