@@ -433,3 +433,74 @@ test "a message that has a byte order mark before its From gets a warning" {
   expect sheet_of(box) == ["1e6ee32d 3"]
   expect warnings_of(box) == [fair_hides_another]
 }
+
+// What mail programs write after "From ".
+table Postmark | text: Str {
+  usual        | "bob@example.org Tue Jan  5 09:00:00 2027"
+  thunderbird  | "- Tue Jan 05 09:00:00 2027"
+  gmail        | "1787@xxx Tue Jan 05 09:00:00 +0000 2027"
+  local        | "root Tue Jan  5 09:00 EST 2027"
+  bounce       | "MAILER-DAEMON Tue Jan  5 09:00:00 2027 -0500"
+  pipermail    | "bob at example.org  Tue Jan  5 09:00:00 2027"
+  quoted       | `"Bob B"@example.org Tue Jan  5 09:00:00 2027`
+  uucp         | "bob Tue Jan  5 09:00:00 2027 remote from mill"
+  imap         | "bob@example.org 05-Jan-2027 09:00:00 +0000"
+  header_date  | "bob@example.org Tue, 5 Jan 2027 09:00:00 +0000"
+  iso          | "bob@example.org 2027-01-05T09:00:00Z"
+}
+
+table Header | text: Str {
+  subject    | "Subject: [Pets] Cat"
+  routed     | "X-Spam: no\nReceived: by mill\n\tfor ed\nFROM: bob@example.org"
+  anonymous  | "Content-Type: text/plain"
+}
+
+// Returns an export with fields that the reader takes out, and text that's in no submission.
+fn first_export() -> Text {
+  parts = multipart("mixed", [plain(">From noon. From Ann"), file("image/png", "fair.png")])
+  mail_of("[Events] Fair", parts, "Status: RO\nX-Mozilla-Keys: \nX-UID: 7\n")
+}
+
+test "wherever an export stops, and whatever follows, the next message is found or warned of" (
+  between: Text,
+  postmark: Postmark,
+  header: Header,
+  has_returns: Bool,
+) {
+  first = first_export()
+  for kept in separator.size - 1..=first.size {
+    joined = "{first[..kept]}{between}From {postmark.text}\n{header.text}\n\nSmudge is lost.\n"
+    box = mailbox_of([if has_returns { joined.replace("\n", "\r\n") } else { joined }])
+    expect box.warnings.any(warning => warning.problem is :may_hide_another)
+      or box.submissions.any(one => one.body == "Smudge is lost.")
+  }
+}
+
+test "a last line isn't lost in silence if it's taken for the start of the next From line" {
+  fair = "{separator}Subject: [Events] Fair\n\nSaturday.\nFrom noon until late."
+  expect warnings_of(mailbox_of([fair, bobs_message]))
+    == ["message 2 ([Pets] Cat) may have another message inside it, so check the mailbox"]
+}
+
+test "ordinary uses of From get no warning, even above a line that's like a header" {
+  use = each(
+    "Ann",
+    "bob@example.org",
+    "bob@example.org on 5 May 2027 at 10:00",
+    "10:00 on 5 May 2027",
+    "noon Sat Jun 5 2027",
+    "Monday 4 Jan 2027 10:00",
+    "Mon Jan 4 09:00:00 2027",
+    "Mon Jan 4 09:00:00 2027 to Tue Jan 5 09:00:00 2027",
+    "my phone on Tue Jan 5 09:00:00 2027",
+  )
+
+  text = "{each("Sent ", "> ", "\u{feff}")}From {use}\n{each("Subject", "Date", "Where")}: Fair"
+  expect mailbox_of([mail("[Events] Fair", text)]).warnings.is_empty()
+}
+
+test "a From line with no header below it gets no warning" {
+  below = each("", "\nThanks", "\nNote: it bounced", "\n\nSubject: Cat", "\n> Subject: Cat")
+  text = "It said From {each(Postmark.all).text}{below}"
+  expect mailbox_of([mail("[Letters] Mail", text)]).warnings.is_empty()
+}
