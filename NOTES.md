@@ -61,6 +61,8 @@
 - A damaged message is kept, with a warning. So is one that may have another inside it (a From line
   with a header below), and one that may be cut short (its last line has no end, or what comes next
   has neither a sender nor a subject). Such messages aren't split or joined up again.
+- A `From` with anything before it on its line only counts as a From line if the rest of the line is
+  a sender and a date, as a mail program writes them.
 - Mail with no words in plain text is read from its HTML, with a warning, since links' addresses,
   pictures and formatting are lost. Text that its own tag hides or strikes out is dropped.
 - A sign-off and quoted text are part of the body.

@@ -6,6 +6,7 @@ import unicode
 import extra/mbox
 import extra/mime
 import ./body
+import ./joined_mail { mail_fields }
 import ./subject { Subject }
 import ./words
 
@@ -82,9 +83,6 @@ pub spec fn is_by_section(submissions: [Submission]) -> Bool {
 
 const short_id_size = 8
 
-// A real message has at least one of these in its header.
-const mail_fields: List<Text> = ["from", "subject"]
-
 // Holds one message in memory at a time, and keeps only its text. `source` returns the file's next
 // chunk, or none at its end.
 pub fn read<E>(
@@ -122,6 +120,9 @@ fn Collector.add(edit self, take message: mbox.Message) {
   // A sender can write the field that this looks at, so it isn't passed over in silence.
   is_folder_data = @message_count == 1 and message.is_folder_data()
 
+  // This comes before the flags' fields are taken out, since a From line may be joined to one.
+  may_hide_another = joined_mail.may_hide_another(message)
+
   flags = message.take_flags()
   (root, problems) = mime.parse(message.bytes, mime.Limits {})
   heading = subject.parse(root.headers.get_text("subject") else "")
@@ -140,7 +141,7 @@ fn Collector.add(edit self, take message: mbox.Message) {
   }
 
   if not message.bytes.ends_with("\n") { box.warn(number, heading, :may_be_cut_short) }
-  if has_message_inside(message.bytes) { box.warn(number, heading, :may_hide_another) }
+  if may_hide_another { box.warn(number, heading, :may_hide_another) }
   if is_folder_data { return box.warn(number, heading, :left_out(:folder_data)) }
   if flags.standard.has(:deleted) { return box.warn(number, heading, :left_out(:deleted)) }
   for name in content.unread {
@@ -173,23 +174,6 @@ fn Collector.add(edit self, take message: mbox.Message) {
 fn sender_of(headers: mime.Headers) -> Text? {
   sender = subject.one_line(try headers.get_text("from"))
   if sender.is_blank() { none } else { sender }
-}
-
-// Looks for a From line with a header below it. The reader passes over one that has an unusual
-// form, or that a wrong Content-Length takes in.
-fn has_message_inside(message: [u8]) -> Bool {
-  var is_below_from_line = false
-  for line in message.split('\n') {
-    if line.starts_with("From ") {
-      is_below_from_line = true
-    } else if line.trim().is_empty() {
-      is_below_from_line = false
-    } else if is_below_from_line and line.cut(':') is (name, some(_)) {
-      if mail_fields.any(field => name.equals_no_case_ascii(field)) { return true }
-    }
-  }
-
-  false
 }
 
 fn Mailbox.warn(edit self, message: Size, heading: Subject, problem: Problem) {
