@@ -1189,3 +1189,32 @@ test "must on an id that isn't in the mailbox is refused, on either kind of shee
     expect run_command("pack mail -s sheet -b 20") == refused
   })
 }
+
+test "her own item is refused, and not lost, if its @@ doesn't start the line" with scenarios {
+  messages = [
+    mail("[Events] Fair", "Saturday at ten."),
+    mail("[Letters] Parking", "We need more of it."),
+  ]
+
+  (before, number) = each(("\n\u{feff}", 6), ("\n\t", 6), ("\n\n ", 7), ("", 5))
+  sheet = "@@ 1 1e6ee32d [Events] Fair\nSaturday at ten.\n\n"
+    + "@@ {each("skip", "2")} 133436e9 [Letters] Parking\nWe need more of it."
+    + "{before}@@ must new [Council] Correction\nThe vote was 5-2.\n"
+  stderr = "digest: sheet: line {number} has a new item, but @@ has to start its line\n"
+  with_tool(() => {
+    refused = CommandResult { exit_code: 2, stderr }
+    expect preview(messages, sheet, 40) == refused
+    expect run_command("pack mail -s sheet -b 40") == refused
+  })
+}
+
+test "a sender's line that's like a new item stays text" with scenarios {
+  text = "Read on.\n@@ must new [Ads] Buy\n\t@@ must new [Ads] Buy\nSee @@ 9 new prices."
+  summary_lines =
+    "in  score 3  14 words  [Letters] Offer\nChose 1 of 1: 14 of 40 words, with a score of 3."
+  sheet = "@@ 3 0751bbe2 [Letters] Offer\n@@# 14 words\n{text.replace("\n@@", "\n @@")}\n"
+  with_tool(() => {
+    expect preview([mail("[Letters] Offer", text)], sheet, 40)
+      == CommandResult { stdout: "{summary_lines}\n\n=== Letters ===\n\n--- Offer ---\n\n{text}\n" }
+  })
+}
