@@ -187,6 +187,7 @@ table Piece      | text: Str {
   capitals       | "CAT"
   mark           | "@@"
   item           | "\n@@ 9 new [Ads] Buy"
+  buried_item    | "@@ must new "
   note           | "\n@@#"
   comment        | "\n#"
   space          | " "
@@ -261,4 +262,28 @@ test "a heading or a text that would change if it were read as mail again comes 
   box = mailbox_of([mail(header, text, "Content-Type: text/plain; charset=utf-8\n")])
   expect box.submissions.size == 1
   expect_same_as_short_sheet(box, ["1"])
+}
+
+test "wherever she adds a must item, it's a candidate or the sheet is refused at its line" (
+  sent: List<Sent>,
+  place: u8,
+  before: Text,
+  is_joined: Bool,
+) {
+  box = mailbox_of([mail("[Events] Fair", "Come")] + sent.map(one => one.stored()))
+  printed = blank_sheet(box).replace("\n@@ ? ", "\n@@ {each("skip", "1")} ")
+  lines = printed.lines()
+
+  // She adds it to any line from the first item's on, or below it.
+  end = 3 + Int(place) % (lines.size - 2)
+  gap = "{if is_joined { "" } else { "\n" }}{before.replace("\n", "").replace("@", "")}"
+  above = lines[..end].join("\n") + gap
+  sheet = "{above}@@ must new [Council] Correction\nThe vote\n{lines[end..].join("\n")}"
+  scored = apply(sheet, box) catch e {
+    // An item that she put above another's text leaves that one with no words.
+    expect "{e}".starts_with("line {above.count("\n") + 1} ") or e is :no_words(_)
+    return
+  }
+
+  expect scored.candidates.any(one => one.value is :must and one.submission.title == "Correction")
 }
