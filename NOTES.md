@@ -18,8 +18,8 @@
 8. I'm told of every document or message attached to a submission that the digest doesn't read.
 9. A draft's file is only removed if I changed it and it was copied, if it's blank, or if it's
    unchanged after my editor failed.
-10. A worksheet that I only score gives the same draft as the short sheet with those scores,
-    whatever senders put in their names, subjects and text.
+10. A worksheet that I only score is accepted, and gives the same draft as the short sheet with those
+    scores, whatever senders put in their names, subjects and text.
 11. Each item in the draft has the text that I left on the worksheet, and the choice is the best for
     those words.
 12. Packing never changes my worksheet or my mailbox.
@@ -46,6 +46,9 @@
   with every such id, ahead of any items that are unscored, missing or have no words.
 - On a worksheet, a line of text that begins with `@@`, after any spaces, is printed with one more
   space in front, and loses one when it's read. A tab or a no-break space isn't such a space.
+- A `new` item that's joined to a `@@` line, or to the note that was printed below one, is refused as
+  it is in an item's text. My own notes may say anything. A sender's line that's like a `new` item
+  only stays text while it's unchanged, and its item is in the mailbox.
 - The parts of a `@@` line are set apart by spaces, so `@@5` is a bad line. `must` and `skip` may be
   in any case, but `new` is an id, and is in lower case.
 - A `@@` line with no heading is a bad line, even with `skip`. A heading of nothing but characters

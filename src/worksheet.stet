@@ -13,12 +13,15 @@ fn blank_items(box: Mailbox, submissions: [Submission]) -> Text {
   var items = ""
   for submission in submissions {
     items.add("\n@@ ? {submission.id} {box.heading(submission)}\n")
-    items.add("@@# {submission.words.with_noun("word", "words")}")
-    if submission.sender is some(sender) { items.add(", from {sender}") }
-    items.add("\n{submission.body.split('\n').map(escaped).join("\n")}\n")
+    items.add("{note_for(submission)}\n{submission.body.split('\n').map(escaped).join("\n")}\n")
   }
 
   items
+}
+
+fn note_for(submission: Submission) -> Text {
+  note = "@@# {submission.words.with_noun("word", "words")}"
+  if submission.sender is some(sender) { "{note}, from {sender}" } else { note }
 }
 
 // A sender's line can't pass for one of the worksheet's own.
@@ -43,6 +46,7 @@ pub type SheetError =
   | bad_line(Size)
   | repeated_id(Size)
   | stray_text(Size)
+  | buried_item(Size)
   | unknown_must(ids: List<Text>)
   | no_words(Size)
   | unfinished(unscored: List<Text>, missing: Text)
@@ -54,6 +58,7 @@ pub SheetError is Shown {
       :bad_line(number) => "line {number} should have @@, a score (a whole number from 0 to {u32.max_value()}, must or skip), an id and a heading"
       :repeated_id(number) => "line {number} has an id that's already on the sheet"
       :stray_text(number) => "line {number} has text before the first item"
+      :buried_item(number) => "line {number} has a new item, but @@ has to start its line"
       :unknown_must(ids) => scores.unknown_must_message(ids)
       :no_words(number) => "line {number} scores an item that has no words"
       :unfinished(unscored, missing) => {
@@ -144,8 +149,13 @@ pub fn apply(sheet: Str, box: Mailbox) -> Scored {
   items = parse(lines)
   mailed = Map.of(box.submissions, submission => (submission.id, submission))
   known = items.filter(item => item.id == own_id or mailed.has(item.id))
+  for item in items {
+    if find_buried_item(lines, item, mailed.get(item.id), box) is some(at) {
+      fail SheetError.buried_item(at + 1)
+    }
+  }
 
-  // This comes first, since a mistyped id also leaves its item missing.
+  // This comes before the rest, since a mistyped id also leaves its item missing.
   unknown_must = items.filter(
     item => item.mark is :worth(:must) and item.id != own_id and not mailed.has(item.id)
   )
@@ -175,6 +185,43 @@ pub fn apply(sheet: Str, box: Mailbox) -> Scored {
 
   unknown_ids = items.map(item => item.id).filter(id => not ids.has(id)).sorted()
   Scored { section_names, candidates, unknown_ids }
+}
+
+// Returns the first of this item's lines that has another item of hers inside it, which would be
+// lost. What came in the item's mail is left alone, so that no sender can get her sheet refused.
+fn find_buried_item(lines: [Str], item: Item, original: read Submission?, box: Mailbox) -> Size? {
+  if has_new_item(item.heading) and item.heading != original.map(one => box.heading(one)) {
+    return item.at
+  }
+
+  may_be_in_text = has_new_item(item.text)
+  mailed_lines = Set.of((original?.body else "").split('\n').filter(has_new_item))
+  for at in item.at + 1..lines.size {
+    line = lines[at]
+    if starts_item(line) { break }
+    if is_note(line) {
+      // Her own notes may say anything, but the printed one may have had a line joined to it.
+      if original is some(one) and line.strip_prefix(note_for(one)) is some(joined) {
+        if has_new_item(joined) { return at }
+      }
+    } else if may_be_in_text {
+      text = text_of([line])
+      if has_new_item(text) and not mailed_lines.has(text) { return at }
+    }
+  }
+
+  none
+}
+
+// Whether it has `@@`, a mark and `new` in a row, whatever comes before them.
+fn has_new_item(text: Str) -> Bool {
+  if not text.contains("@@") { return false }
+  fields = unicode.words(text)
+  any at in 2..fields.size {
+    fields[at - 2].ends_with("@@")
+      and scores.parse_mark(fields[at - 1]) is not none
+      and fields[at] == own_id
+  }
 }
 
 // Returns the sections' names, and a candidate for each item that has a score or must, in the

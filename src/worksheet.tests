@@ -160,6 +160,31 @@ test "text before the first item is refused" {
   expect read_back("# mine\n\n{line}\n@@ 1 {fair} A\nCome") fails SheetError.stray_text(3)
 }
 
+test "a new item inside another's text is refused, whatever the marks and the other's id" {
+  item = "@@ {each("1", "skip", "?")} {each(fair, "new", "00")} A"
+  buried =
+    "{each(" ", "\u{200b}", "Come.", " @@ x @")}@@\t{each("0", "MUST", "Skip", "?")}\u{a0}new"
+  expect read_back("{item}\nCome\n{buried}{each("", " B")}") fails SheetError.buried_item(3)
+}
+
+test "a new item is refused if control characters are all that hide it" {
+  expect read_back("@@ 1 {fair} A\nCome\n@\u{0}@ must\u{1b} new B") fails SheetError.buried_item(3)
+}
+
+test "a line that lacks @@, a mark or new stays text, and her own notes may say anything" {
+  line =
+    each(" @@ 5 news", " @@5 new", " @@ high new", " @ 5 new", " @@ 5 NEW", "@@# @@ must new B")
+  expect read_back("@@ 1 {fair} A\nCome\n{line}\n@@ skip {parking} B").size == 1
+}
+
+test "a line that's like a new item is only text if it's in that item's own mail" {
+  box = mailbox_of([mail("[Ads] Offer", "See @@ 9 new prices."), mail("[Events] Fair", "Come")])
+  sheet = blank_sheet(box).replace("@@ ?", "@@ 1")
+  expect read_back(sheet.replace("\n", " \r\n"), box).size == 2
+  expect read_back(sheet.replace("prices", "rates"), box) fails SheetError.buried_item(5)
+  expect read_back("{sheet}See @@ 9 new prices.", box) fails SheetError.buried_item(10)
+}
+
 test "an item that has a score or must has to have words" {
   expect read_back(
     "\n@@ {each("0", "must")} {fair} A\n{each("", "...\n", "@@# 3 words\n")}@@ skip {parking} B"
@@ -280,8 +305,14 @@ test "wherever she adds a must item, it's a candidate or the sheet is refused at
   above = lines[..end].join("\n") + gap
   sheet = "{above}@@ must new [Council] Correction\nThe vote\n{lines[end..].join("\n")}"
   scored = apply(sheet, box) catch e {
-    // An item that she put above another's text leaves that one with no words.
-    expect "{e}".starts_with("line {above.count("\n") + 1} ") or e is :no_words(_)
+    // If it starts its line, it takes over the text below, which may be refused in its new place.
+    number = above.count("\n") + 1
+    if above.ends_with("\n") {
+      expect e is :no_words(_) or e is :buried_item(later) and later > number + 1
+    } else {
+      expect e == :buried_item(number)
+    }
+
     return
   }
 
