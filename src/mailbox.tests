@@ -470,10 +470,19 @@ test "wherever an export stops, and whatever follows, the next message is found 
   first = first_export()
   for kept in separator.size - 1..=first.size {
     joined = "{first[..kept]}{between}From {postmark.text}\n{header.text}\n\nSmudge is lost.\n"
-    box = mailbox_of([if has_returns { joined.replace("\n", "\r\n") } else { joined }])
+    box = mailbox_of([if has_returns { joined.replace("\n", "\r\n") } else { joined }]) catch _ {
+      // The whole file is refused if text is joined to the date in its first line.
+      expect kept < separator.size and not between.is_empty()
+      continue
+    }
+
     expect box.warnings.any(warning => warning.problem is :may_hide_another)
       or box.submissions.any(one => one.body == "Smudge is lost.")
   }
+}
+
+test "a file is refused if its first From line has no date that can be read" {
+  expect mailbox_of(["{separator.trim_end()}0\n", bobs_message]) fails mbox.FormatError {}
 }
 
 test "a last line isn't lost in silence if it's taken for the start of the next From line" {
