@@ -1,9 +1,8 @@
 import ./body
 import ./samples { file, leaf, multipart, plain }
 
-fn unread_in(message: Str) -> List<Text> {
-  body.extract(mime.parse(message, mime.Limits {}).0).unread
-}
+fn body_in(message: Str) -> body.Body { body.extract(mime.parse(message, mime.Limits {}).0) }
+fn unread_in(message: Str) -> List<Text> { body_in(message).unread }
 
 test "another version of the text isn't an attachment" {
   page = leaf("text/html", "Hello", "; name=message.html")
@@ -54,4 +53,23 @@ test "HTML that has the only words of a notice is an attachment, if a footer is 
   (page, names) = each(("<p>Lost cat</p>", "text/html"), ("<div><br></div>", ""))
   notice = multipart("alternative", [plain(""), leaf("text/html", page)])
   expect unread_in(multipart("mixed", [notice, plain("List footer")])).join(", ") == names
+}
+
+test "a footer that's sent as a last version is an attachment, and isn't the text" {
+  page = leaf("text/html", "<p>Saturday at ten.</p>")
+  expect body_in(multipart("alternative", [plain("Saturday at ten."), page, plain("List footer")]))
+    == body.Body { text: "Saturday at ten.", is_damaged: false, unread: ["text/plain"] }
+}
+
+// Returns HTML that's bundled with other parts, and comes after `at` of them.
+fn bundle(page: Str, others: [Text], at: Size) -> Text {
+  root = leaf("text/html", page, "\nContent-ID: <page>")
+  multipart("related", others[..at] + [root] + others[at..], `; type="text/html"; start="<page>"`)
+}
+
+test "a text file is an attachment if it comes before the HTML that it's bundled with" {
+  minutes = leaf("text/plain", "The vote was 5-2.", "; name=minutes.txt")
+  versions = [plain("See the minutes."), bundle("See the minutes.", [minutes], 1)]
+  expect body_in(multipart("alternative", versions))
+    == body.Body { text: "See the minutes.", is_damaged: false, unread: ["minutes.txt"] }
 }

@@ -22,10 +22,10 @@ pub fn leaf(content_type: Str, text: Str, header: Str = "") -> Text {
 }
 
 // Its boundary comes from its size, and so isn't that of any multipart inside it.
-pub fn multipart(kind: Str, parts: [Text]) -> Text {
+pub fn multipart(kind: Str, parts: [Text], parameters: Str = "") -> Text {
   boundary = "b{parts.sum(one => one.size)}."
   inside = parts.map(one => "--{boundary}\n{one}\n").join("")
-  leaf("multipart/{kind}", "{inside}--{boundary}--", "; boundary={boundary}")
+  leaf("multipart/{kind}", "{inside}--{boundary}--", "; boundary={boundary}{parameters}")
 }
 
 pub fn file(content_type: Str, name: Str) -> Text {
