@@ -73,3 +73,55 @@ test "a text file is an attachment if it comes before the HTML that it's bundled
   expect body_in(multipart("alternative", versions))
     == body.Body { text: "See the minutes.", is_damaged: false, unread: ["minutes.txt"] }
 }
+
+// The first two have the same words.
+table Wording | text: Str                  | words: Str {
+  notice      | "Saturday at ten."         | "Saturday at ten."
+  rewrapped   | "* Saturday\nat  ten.\n--" | "Saturday at ten."
+  shortened   | "Saturday"                 | "Saturday"
+  footer      | "List footer"              | "List footer"
+  blank       | " - "                      | ""
+}
+
+// A bundle is HTML and a text file, in either order.
+type Version = as_text(Wording) | as_page | as_bundle(Wording, is_file_first: Bool)
+type Versions = List<Version> where 1 <= it.size <= 6
+
+test "the first plain version with words is read, and any text that says something else is named" (
+  versions: Versions,
+  is_nested: Bool,
+) {
+  var sent = List<Text>()
+  for at, version in versions {
+    sent.push(match version {
+      :as_text(wording) => leaf("text/plain", wording.text, "; name={at}.txt")
+      :as_page => leaf("text/html", Wording.notice.text)
+      :as_bundle(wording, is_file_first) => bundle(
+        Wording.notice.text,
+        [leaf("text/plain", wording.text, "; name={at}.txt")],
+        if is_file_first { 1 } else { 0 },
+      )
+    })
+  }
+
+  message = multipart("alternative", sent)
+  found = body_in(if is_nested { multipart("mixed", [message, plain("")]) } else { message })
+  plain_wordings = versions.filter_map(one => if one is :as_text(wording) { wording } else { none })
+  first = plain_wordings.first_where(wording => wording is not :blank)
+  if first is some(wording) { expect found.text == wording.text and not found.is_from_html }
+
+  for at, version in versions {
+    expect found.unread.has("{at}.txt") == match version {
+      :as_text(wording) => wording is not :blank and wording.words != first?.words
+      :as_page => false
+      :as_bundle(_, _) => true
+    }
+  }
+}
+
+test "a notice in HTML is named if its plain version is blank, and a later version is read" {
+  later = leaf(each("text/plain", "text/html"), "List footer")
+  versions = [plain(""), leaf("text/html", "Lost cat"), later]
+  expect unread_in(multipart("alternative", versions)) == ["text/html"]
+  expect unread_in(multipart("alternative", versions).replace("List footer", "Lost cat")).is_empty()
+}
