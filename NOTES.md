@@ -15,7 +15,8 @@
 5. A draft that's over budget never reaches my clipboard, and I'm told by how much it's over.
 6. What's copied is what I saved, and if it isn't copied, my edits aren't lost.
 7. No submission is passed over without my being told, and no score lands on the wrong item.
-8. I'm told of every document or message attached to a submission that the digest doesn't read.
+8. I'm told of every document or message attached to a submission that the digest doesn't read, and
+   of any plain text that it doesn't read and that has other words.
 9. A draft's file is only removed if I changed it and it was copied, if it's blank, or if it's
    unchanged after my editor failed.
 10. A worksheet that I only score is accepted, and gives the same draft as the short sheet with those
@@ -74,9 +75,13 @@
 - An attached message is one attachment, whatever is inside it. So is whatever is nested more than
   100 parts deep. An attachment's name is put on one line as a subject is, and keeps any slashes.
 - Another version of the text is one that's sent as an alternative to it, isn't marked as an
-  attachment, and is plain text, HTML, or formatted text with no file name. But HTML with words
-  whose plain version has none is an attachment, if other text such as a footer is read instead.
-  A calendar invitation is always an attachment.
+  attachment, and is plain text, HTML, or formatted text with no file name. A calendar invitation is
+  always an attachment, and so is a text file that's bundled with a version and isn't read.
+- Plain text that isn't read needs no warning if it has no words, or the same words in the same order
+  as the item or as one of the parts that were read. Spacing and bullets don't matter, but case and a
+  word's punctuation do.
+- HTML that isn't read is judged in the same way, if its text has no plain version with words, or
+  only a later one that follows a blank one, as a footer may.
 - Control characters and runs of blank lines are removed from bodies and from a worksheet's text.
   Flowed lines in mail are rejoined.
 - A heading has its mark, `===` or `---`, at both ends and none between, so text that's joined to one

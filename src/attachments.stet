@@ -3,18 +3,14 @@ import extra/mime
 import ./subject
 
 // Returns a name for each, in the message's order. `text_parts` are the parts that were read, and
-// `sole_versions` are those that no other version can stand in for.
-pub fn unread(
-  message: mime.Part,
-  text_parts: [mime.Part],
-  sole_versions: [mime.Part],
-) -> List<Text> {
+// `other_texts` are those that say something else, even if they're sent as versions of the text.
+pub fn unread(message: mime.Part, text_parts: [mime.Part], other_texts: [mime.Part]) -> List<Text> {
   read_starts = text_parts.map(part => part.start).sorted()
   versions = Set.of(version_starts(message))
 
   // The library lists some of the text too: what has a file name, or is neither plain nor HTML.
   var parts = message.attachments().filter(part => not versions.has(part.start))
-  parts.extend(sole_versions)
+  parts.extend(other_texts)
   parts.retain(part => not is_picture_or_signature(part) and not holds_any(part, read_starts))
   parts.sort_by(part => part.start)
   parts.dedup_by(part => part.start)
@@ -40,13 +36,28 @@ fn version_starts(part: mime.Part) -> List<Size> {
   var starts = part.parts.flat_map(inner => version_starts(inner))
   if part.headers.content_type() == "multipart/alternative" {
     for version in part.parts {
-      is_bundle = version.headers.content_type() == "multipart/related"
-      text = if is_bundle and version.parts.first() is some(first) { first } else { version }
-      if can_be_version(text.headers) { starts.push(text.start) }
+      text = if is_bundle(version) { main_part(version) } else { version }
+      if can_be_version(text.headers) and not is_bundled_file(text, version) {
+        starts.push(text.start)
+      }
     }
   }
 
   starts
+}
+
+fn is_bundle(part: mime.Part) -> Bool { part.headers.content_type() == "multipart/related" }
+
+// A bundle may name its main part, which then needn't come first. The library follows that name.
+fn main_part(bundle: mime.Part) -> mime.Part {
+  bundle.body_parts("text/html").first() else bundle.parts.first() else bundle
+}
+
+// A text file in a bundle isn't a version of the text, wherever it comes.
+pub fn is_bundled_file(part: mime.Part, version: mime.Part) -> Bool {
+  is_bundle(version)
+    and part.headers.content_type() == "text/plain"
+    and file_name(part.headers) is not none
 }
 
 // A file or an invitation may be sent as a version too, but can say more than the text does.

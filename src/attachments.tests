@@ -125,3 +125,23 @@ test "a notice in HTML is named if its plain version is blank, and a later versi
   expect unread_in(multipart("alternative", versions)) == ["text/html"]
   expect unread_in(multipart("alternative", versions).replace("List footer", "Lost cat")).is_empty()
 }
+
+test "a plain version that repeats the text gets no warning, even if a footer is read too" {
+  halves = multipart("mixed", [plain("Saturday"), file("image/png", "fair.png"), plain("at ten.")])
+  whole = plain("Saturday at ten.")
+  expect unread_in(multipart("alternative", [halves, whole])).is_empty()
+  twice = multipart("alternative", [whole, whole])
+  expect unread_in(multipart("mixed", [twice, plain("List footer")])).is_empty()
+}
+
+test "a footer or a file that's beside the HTML doesn't make a plain version of it" {
+  page = leaf("text/html", "Hello")
+  (version, names) = each(
+    (multipart("mixed", [page, plain("List footer")]), "text/plain"),
+    (multipart("related", [leaf("text/plain", "Hello", "; name=a.txt"), page]), "a.txt text/html"),
+  )
+
+  found =
+    body_in(multipart("alternative", each([plain("Hello"), version], [version, plain("Hello")])))
+  expect found.text == "Hello" and found.unread.join(" ") == names
+}

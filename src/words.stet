@@ -43,6 +43,11 @@ pub fn count(text: Str) -> Size {
   total
 }
 
+// Returns just the words that `count` counts, with a space between each two.
+pub fn bare(text: Str) -> Text {
+  unicode.split_where(text, c => c.is_space() or c == '—').filter(run => count(run) > 0).join(" ")
+}
+
 fn is_letter_or_number(c: Char) -> Bool {
   unicode.is_letter(c) or unicode.category(c) is :decimal_number | :letter_number | :other_number
 }

@@ -26,3 +26,7 @@ test "moving text to another line doesn't change its count" (first: Text, second
   gap = each(" ", "\n", "\r\n", "\n\n  ")
   expect count("{first}{gap}{second}") == count(first) + count(second)
 }
+
+test "a text's bare words are those that are counted" (text: Text) {
+  expect unicode.words(bare(text)).size == count(text)
+}
