@@ -159,3 +159,15 @@ test "a message has words if either version has, and the plain one comes first" 
   expect text.contains("cat") == plain.has(:word)
   expect text.contains("dog") == (page.has(:word) and not plain.has(:word))
 }
+
+fn text_of_page(page: Str) -> Text { body_of("Content-Type: text/html\n\n{page}").text }
+
+test "a struck-out list item with no end tag ends with its list" {
+  inner = `<ul><li style="text-decoration:line-through">Saturday</ul>`
+  expect text_of_page("<ul><li>Fair{inner}Now on Sunday</li></ul>") == "Fair\nNow on Sunday"
+}
+
+test "a struck-out list item with no end tag ends at the next, and later text is still dropped" {
+  list = `<ul><li style="text-decoration:line-through">Saturday<li>Sunday</ul>`
+  expect text_of_page("{list}<p>Tickets <s>$5</s> $3</p>") == "Sunday\n\nTickets $3"
+}
