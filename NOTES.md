@@ -69,6 +69,9 @@
   a sender and a date, as a mail program writes them.
 - Mail with no words in plain text is read from its HTML, with a warning, since links' addresses,
   pictures and formatting are lost. Text that its own tag hides or strikes out is dropped.
+- An end tag that HTML makes optional is read as if it were written. An element that lacks any other
+  end tag keeps its text, even if it's hidden. So does one whose end can't be placed because of
+  that, such as the last item of a list that's never closed.
 - A sign-off and quoted text are part of the body.
 - A message that's left out for having no text or for repeating another still gets its attachments'
   warnings. Deleted mail and folder data don't.

@@ -4,6 +4,7 @@ import unicode
 import extra/mime
 import html/appearance
 import ./attachments
+import ./end_tags
 import ./words
 
 // `is_damaged` means that some of the text couldn't be decoded, and is missing or replaced.
@@ -129,48 +130,85 @@ fn unflow(text: Str, deletes_space: Bool) -> Text {
   joined
 }
 
-// An element whose text is to be dropped, from `start` on. `depth` counts the open tags of its
-// name.
-type Unwanted { tag: Text, start: Size, depth: Size = 0 }
+// An element whose text is to be dropped, from `start` on. Elements are numbered in order.
+type Unwanted { number: Size, start: Size }
+
+// A page's text so far. `open` has the numbers of the elements that haven't ended, by name.
+type Page {
+  text: Text = "",
+  element_count: Size = 0,
+  open: Map<Text, List<Size>> = Map(),
+  unwanted: List<Unwanted> = [],
+}
 
 // For mail that has no plain version. It keeps the words and the breaks between paragraphs. An
-// element's text is only dropped once its end tag is found, so a missing one can't lose the rest.
+// element's text is only dropped once its end is known, so a missing end tag can't lose the rest.
 fn html_text(source: Str) -> Text {
-  var text = "", is_hidden = false, unwanted: Unwanted? = none
+  var page = Page {}, blocks = end_tags.OpenBlocks.new(), is_hidden = false
   for token in html.tokenizer(source) {
     match token {
       :start(tag) => {
         is_hidden = tag.name is "script" | "style" | "title"
-        if unwanted is none and is_unwanted(tag) {
-          unwanted = Unwanted { tag: tag.name, start: text.size }
-        }
-
-        if edit unwanted is some(open) and open.tag == tag.name { open.depth += 1 }
-        add_break(edit text, tag.name)
+        page.end_without_tags(blocks.start(tag.name))
+        page.start(tag)
       }
       :end(name) => {
         is_hidden = false
-        if edit unwanted is some(open) and open.tag == name {
-          open.depth -= 1
-          if open.depth == 0 {
-            drop_from(edit text, open.start)
-            unwanted = none
-          }
-        }
-
-        add_break(edit text, name)
+        page.end_without_tags(blocks.end(name))
+        page.end(name)
       }
-      :text(run) => if not is_hidden { text.add(run.replace("\r", " ").replace("\n", " ")) }
+      :text(run) => if not is_hidden { page.text.add(run.replace("\r", " ").replace("\n", " ")) }
       :comment(_) => {}
     }
   }
 
-  text.lines().map(line => unicode.words(line).join(" ")).join("\n")
+  page.end_without_tags(blocks.finish())
+  page.text.lines().map(line => unicode.words(line).join(" ")).join("\n")
+}
+
+fn Page.start(edit self, tag: html.Tag) {
+  if not html.is_void(tag.name) {
+    @element_count += 1
+    @open.get_or_insert(tag.name, []).push(@element_count)
+    if is_unwanted(tag) {
+      @unwanted.push(Unwanted { number: @element_count, start: @text.size })
+    }
+  }
+
+  add_break(edit @text, tag.name)
+}
+
+fn Page.end(edit self, name: Str) {
+  if @take_open(name) is some(number) {
+    at = @unwanted.partition_point(one => one.number < number)
+    if @unwanted.get(at) is some(found) and found.number == number {
+      drop_from(edit @text, found.start)
+      @unwanted.truncate(at)
+    }
+  }
+
+  add_break(edit @text, name)
+}
+
+fn Page.end_without_tags(edit self, endings: [end_tags.Ending]) {
+  for ending in endings {
+    if ending.is_implied {
+      @end(ending.name)
+    } else {
+      // It keeps its text, and mustn't take the end tag of an element that's around it.
+      _ = @take_open(ending.name)
+      if end_tags.has_optional_end(ending.name) { add_break(edit @text, ending.name) }
+    }
+  }
+}
+
+fn Page.take_open(edit self, name: Str) -> Size? {
+  edit numbers = try @open.get(name)
+  numbers.pop()
 }
 
 // Whether the sender hid the element, or struck it out.
 fn is_unwanted(tag: html.Tag) -> Bool {
-  if html.is_void(tag.name) { return false }
   style = appearance.read_style(tag.get("style") else "", tag.get("hidden"))
   tag.name is "s" | "strike" | "del" | "template" or style.is_struck or style.is_displayed == false
 }

@@ -74,7 +74,7 @@ test "text that HTML hides or strikes out isn't part of the body" {
 
 test "dropping an element's text neither joins words nor loses what follows" {
   expect body_of("Content-Type: text/html\n\nat<s> ten </s>noon").text == "at noon"
-  expect body_of("Content-Type: text/html\n\n<p hidden>one<p>two</p>").text == "one\n\ntwo"
+  expect body_of("Content-Type: text/html\n\n<p hidden>one<p>two</p>").text == "two"
 }
 
 test "flowed lines are joined, but not across a quote or a signature" {
