@@ -122,6 +122,32 @@ for folder in "my drafts" "Ann's" 'a$b;c'; do
   expect_exit 0 env EDITOR=true sh -c "$(sed -n 's/.* and run: //p' "$folder/err")"
 done
 
+# Takes a folder and a name for the program, and runs it there on a draft that's over budget, and then
+# on one that's unchanged. Pasted into sh there, each command that it prints has to open that draft.
+expect_resumable() {
+  (
+    cd "$1"
+    cp "$top/expected" start
+    expect_exit 1 env EDITOR=add-words "$2" resume --budget 7 start
+    expect_exit 0 env EDITOR=true sh -c "$(sed -n 's/.*To carry on: //p' err | sed 's/budget 7/budget 9/')"
+    expect_text "$top/clipboard" 'three more words'
+
+    expect_exit 0 env EDITOR=true "$2" resume --budget 7 start
+    expect_exit 0 env EDITOR=add-words sh -c "$(sed -n 's/.* and run: //p' err | sed 's/budget 7/budget 9/')"
+    expect_text out '9 of 9 words'
+  )
+}
+
+# The program needn't be on the PATH, and the folder's name needn't be one that can be printed.
+top=$PWD
+rm fakes/digest
+cp "$PROGRAM" digest
+expect_resumable . ./digest
+for folder in "$(printf 'a\342\200\217b')" "$(printf 'caf\351')"; do
+  # Some systems refuse a name that isn't UTF-8.
+  if mkdir "$folder"; then expect_resumable "$folder" ../digest; fi
+done
+
 # The editor gets the full path too, so it may change its folder.
 expect_exit 0 env EDITOR='cd fakes && sed -i.old s/Call/Dial/' "$PROGRAM" resume --budget 7 expected
 expect_text clipboard 'Dial 555-0142'
@@ -129,7 +155,7 @@ expect_text clipboard 'Dial 555-0142'
 # No editor opens if the draft's file can't be made, as in a folder that has been removed.
 rm to-open
 mkdir gone
-expect_exit 1 env EDITOR=open-later sh -c 'cd gone && rmdir ../gone && exec digest resume -b 7 "$0"' "$PWD/expected"
+expect_exit 1 env EDITOR=open-later sh -c 'cd gone && rmdir ../gone && exec "$PROGRAM" resume -b 7 "$0"' "$PWD/expected"
 expect_text err 'no such file or folder'
 [ ! -e to-open ] || { echo "an editor was opened with no draft"; exit 1; }
 
