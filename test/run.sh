@@ -129,6 +129,7 @@ expect_resumable() {
     cd "$1"
     cp "$top/expected" start
     expect_exit 1 env EDITOR=add-words "$2" resume --budget 7 start
+    cp err said
     expect_exit 0 env EDITOR=true sh -c "$(sed -n 's/.*To carry on: //p' err | sed 's/budget 7/budget 9/')"
     expect_text "$top/clipboard" 'three more words'
 
@@ -147,6 +148,23 @@ for folder in "$(printf 'a\342\200\217b')" "$(printf 'caf\351')"; do
   # Some systems refuse a name that isn't UTF-8.
   if mkdir "$folder"; then expect_resumable "$folder" ../digest; fi
 done
+
+# Between them, these names have every byte but NUL and /, and the characters that a terminal or printf
+# acts on. The program is in the folder too.
+{
+  awk 'BEGIN { for (b = 1; b < 256; b++) if (b != 47) printf "\\%03o%s", b, b % 8 == 7 ? "\n" : "" }'
+  printf '%s\n' '\033[31mred' 'a\nb\n' '\342\201\250%%s\\n\0471' '\302\205\342\200\250\303\251' '\364\217\273\251'
+} > names
+while read -r name; do
+  folder=$(printf "in${name}it")
+  mkdir "$folder" || continue
+  ln digest "$folder/digest"
+  expect_resumable "$folder" ./digest < /dev/null
+
+  # What can't be seen can't be copied from a terminal.
+  iconv -f UTF-8 -t UTF-8 "$folder/said" > /dev/null
+  if LC_ALL=C grep '[[:cntrl:]]' "$folder/said"; then echo "a control character was printed"; exit 1; fi
+done < names
 
 # The editor gets the full path too, so it may change its folder.
 expect_exit 0 env EDITOR='cd fakes && sed -i.old s/Call/Dial/' "$PROGRAM" resume --budget 7 expected
