@@ -98,4 +98,5 @@
   only I can read. It never replaces another file, and it's still there if the command is killed.
   If it can't be made, I'm told why, no editor opens, and the exit code is 1.
 - `resume` makes a new file too, so it never changes or removes the one that it's given. Every
-  printed `resume` command has the file's full path.
+  printed `resume` command has the full paths of the program and the file. A path with characters
+  that can't be printed is written with `printf`, so that the command can be pasted into `sh`.

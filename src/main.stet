@@ -1,7 +1,7 @@
 // The digest command: reads its arguments and files, and reports what happened.
 import cli
 import io
-import shlex
+import unix
 import user
 import extra/mbox
 import ./draft
@@ -10,6 +10,7 @@ import ./editor
 import ./mailbox { Mailbox }
 import ./scores { Scored }
 import ./selection
+import ./shell
 import ./worksheet
 
 // Packs a week's submissions into a newsletter digest that fits a word budget.
@@ -179,13 +180,13 @@ fn finish(text: [u8], budget: Budget) {
           and (if reason is :over_budget(words) {
             message.starts_with("not copied: the draft is {(words - budget).with_commas()} word")
           })
-          and (if kept is some(file) { message.ends_with(shlex.quote(file)) })
+          and (if kept is some(file) { message.ends_with(shell.word(file)) })
       }
   }
 
   // She's also told where a draft is if it's kept after being copied.
   claim after editing.edit_and_copy returned :copied(_, some(file)) {
-    last tell(message) returned _ and message.ends_with(shlex.quote(file))
+    last tell(message) returned _ and message.ends_with(shell.word(file))
   }
 
   outcome = editing.edit_and_copy(text, budget) catch e {
@@ -223,8 +224,10 @@ fn way_back(kept: Text?, budget: Budget) -> Text {
   "\nYour edits are kept. To carry on: {resume_command(file, budget)}"
 }
 
+// It has the program's full path, since that may not be on the PATH.
 fn resume_command(file: Str, budget: Budget) -> Text {
-  "digest resume --budget {budget} {shlex.quote(file)}"
+  program = if Process.program_path() is :ok(path) { shell.word(path) } else { "digest" }
+  "{program} resume --budget {budget} {shell.word(file)}"
 }
 
 fn read_mailbox(file: cli.File) -> Mailbox {

@@ -15,6 +15,9 @@ fn week() -> Text {
   ].join("")
 }
 
+// Where the simulated machine has the program.
+const installed = "/usr/bin/fake"
+
 const marks = "5 2a338f26\n9 c98d3873\n1 78d5eb2c\n"
 const pack_eight = "pack week.mbox --scores marks --budget 8"
 
@@ -106,7 +109,7 @@ fn only_draft() -> Text {
 
 fn unchanged_note(budget: Int, file: Str) -> Text {
   "digest: the draft wasn't changed. If your editor is still open, save it there and run: "
-    + "digest resume --budget {budget} {file}\n"
+    + "{installed} resume --budget {budget} {file}\n"
 }
 
 test "list prints a score sheet" with scenarios {
@@ -367,7 +370,7 @@ test "a draft that wasn't copied is kept, and can be finished later" with scenar
     expect ran == CommandResult {
       exit_code: 1,
       stdout: summary,
-      stderr: "digest: not copied: {reason}\nYour edits are kept. To carry on: digest {resume}\n",
+      stderr: "digest: not copied: {reason}\nYour edits are kept. To carry on: {installed} {resume}\n",
     }
 
     expect kept == only_draft()
@@ -386,7 +389,7 @@ test "a refused draft is in the working folder, and outlasts a power cut" with s
     write_file("kept", first_draft)
     ran = run_command("resume kept -b 7")
     power_loss()
-    expect ran.stderr.ends_with("digest resume --budget 7 {only_draft()}\n")
+    expect ran.stderr.ends_with("{installed} resume --budget 7 {only_draft()}\n")
     expect drafts_left() == [copy first_draft.bytes]
   })
 }
