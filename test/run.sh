@@ -95,6 +95,11 @@ for visual in 'sed -i.old s/Call/Ring/' 'LC_ALL=C sed -i.old s/Call/Ring/' 'true
   expect_text clipboard 'Ring 555-0142'
 done
 
+# It may begin with one of the shell's own commands.
+rm clipboard
+expect_exit 0 env EDITOR='command add-words' "$PROGRAM" resume --budget 9 expected
+expect_text clipboard 'three more words'
+
 # An editor that returns at once still finds the draft when it comes to open it.
 rm digest-*.txt
 expect_exit 0 env EDITOR=open-later "$PROGRAM" resume --budget 7 expected
