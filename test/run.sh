@@ -100,6 +100,40 @@ rm clipboard
 expect_exit 0 env EDITOR='command add-words' "$PROGRAM" resume --budget 9 expected
 expect_text clipboard 'three more words'
 
+# Whatever the command, it does to the draft what it does when sh runs it.
+printf '#!/bin/sh\nadd-words "$1"\nexit 1\n' > fakes/add-and-fail
+chmod +x fakes/add-and-fail
+export RUN=command
+for editor in add-words 'exec add-words' 'eval add-words' 'env add-words' '"command" add-words' \
+  '$RUN add-words' '2>&1 command add-words' '</dev/null command add-words' '! add-and-fail' : ; do
+  cp expected by-sh
+  sh -c "$editor by-sh"
+  expect_exit 0 env EDITOR="$editor" "$PROGRAM" resume --budget 9 expected
+  diff by-sh clipboard
+done
+
+# A program that's the whole command is told if digest is killed, so that it can rescue her work.
+cat > fakes/rescue <<'END'
+#!/bin/sh
+trap 'echo rescued > rescued; exit' HUP
+touch opened
+for _ in $(seq 100); do sleep 0.1; done
+END
+chmod +x fakes/rescue
+wait_for() {
+  for _ in $(seq 100); do
+    if [ -e "$1" ]; then return; fi
+    sleep 0.1
+  done
+  echo "there's no file $1"
+  exit 1
+}
+
+EDITOR=rescue "$PROGRAM" resume --budget 9 expected &
+wait_for opened
+kill -KILL $!
+wait_for rescued
+
 # An editor that returns at once still finds the draft when it comes to open it.
 rm digest-*.txt
 expect_exit 0 env EDITOR=open-later "$PROGRAM" resume --budget 7 expected
