@@ -8,6 +8,11 @@ import sockets
 // A command with one of these may be more than a program and its arguments.
 const shell_syntax = ascii_set("=;&|(\n")
 
+// Has the shell give way to a program, so that signals reach it. `exec` can't run the shell's own
+// commands, such as `command`, and those are the ones that have no path.
+const define_start =
+  `start_editor() { case $(command -v -- "$1") in */*) exec "$@";; esac; "$@"; };`
+
 // Returns the command in VISUAL, or else the one in EDITOR.
 pub fn command() -> Setting? {
   if Env.get("VISUAL") is some(visual) and not visual.is_blank() { return visual }
@@ -28,12 +33,17 @@ pub fn run(editor: Setting, full_path: Str) -> Bool {
   }
 
   // Ctrl-C is for the editor, so it mustn't end this program, or a shell that waits between them.
-  is_simple = editor.find_in(shell_syntax) is none
-  line = "{if is_simple { "exec" } else { "trap : INT QUIT;" }} {editor} \"$APP_FILE\""
+  start = if is_simple(editor) { "{define_start} start_editor" } else { "" }
+  line = "trap : INT QUIT; {start} {editor} \"$APP_FILE\""
   shell = exec.any_program("sh", ["-c", line])
   ran = sockets.ignore_signals([:int, :quit], () => exec.run(shell, options)) catch _ {
     return false
   }
 
   ran.status == :exited(0)
+}
+
+// Whether it's just a name and its arguments, with none of the shell's keywords or punctuation.
+fn is_simple(editor: Str) -> Bool {
+  editor.find_in(shell_syntax) is none and editor.words().first() is not some("!" | "time")
 }
