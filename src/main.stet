@@ -33,7 +33,7 @@ data Resume {
   budget: Budget,  // the most words that the digest may have
 }
 
-type Budget = u32 where it >= 1
+type Budget = Int where 1 <= it <= 4_294_967_295
 
 Command is cli.Cli
 Pack is cli.Cli { budget as "-b --budget WORDS", scores as "-s --scores SHEET" }

@@ -350,7 +350,7 @@ test "the budget has to be a positive number" with scenarios {
 
 test "a budget that's out of range is told the range that's accepted" with scenarios {
   command = each("pack week.mbox -s marks", "resume marks")
-  stderr = "digest: --budget must be from 1 to 4294967295 (see --help)\n"
+  stderr = "digest: --budget must be 1 to 4294967295 (see --help)\n"
   with_tool(() => {
     expect run_command("{command} --budget {each(-1, 0, 4294967296)}")
       == CommandResult { exit_code: 2, stderr }
