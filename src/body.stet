@@ -14,7 +14,7 @@ pub data Body { text: Text, is_damaged: Bool, is_from_html: Bool = false, unread
 // Some programs send a plain version with nothing in it, beside the real one.
 pub fn extract(message: mime.Part) -> Body {
   plain = body_from(message, with_first_plain_versions(message).body_parts("text/plain"))
-  if words.count(plain.text) > 0 { return plain }
+  if words.has_any(plain.text) { return plain }
   body_from(message, message.body_parts("text/html"))
 }
 
@@ -96,9 +96,7 @@ fn is_alternative(part: mime.Part) -> Bool {
 
 fn is_plain(part: mime.Part) -> Bool { part.headers.content_type() == "text/plain" }
 
-fn has_words(part: mime.Part) -> Bool {
-  words.count(plain_text(part.headers, part.text_lossy())) > 0
-}
+fn has_words(part: mime.Part) -> Bool { words.has_any(plain_text(part.headers, part.text_lossy())) }
 
 fn plain_text(headers: mime.Headers, decoded: Str) -> Text {
   if headers.content_type() == "text/html" { return html_text(decoded) }

@@ -43,9 +43,12 @@ pub fn count(text: Str) -> Size {
   total
 }
 
+// Whether `count` would find a word, without reading past the first.
+pub fn has_any(text: Str) -> Bool { text.chars.any(is_letter_or_number) }
+
 // Returns just the words that `count` counts, with a space between each two.
 pub fn bare(text: Str) -> Text {
-  unicode.split_where(text, c => c.is_space() or c == '—').filter(run => count(run) > 0).join(" ")
+  unicode.split_where(text, c => c.is_space() or c == '—').filter(has_any).join(" ")
 }
 
 fn is_letter_or_number(c: Char) -> Bool {

@@ -29,4 +29,5 @@ test "moving text to another line doesn't change its count" (first: Text, second
 
 test "a text's bare words are those that are counted" (text: Text) {
   expect unicode.words(bare(text)).size == count(text)
+  expect has_any(text) == (count(text) > 0)
 }
