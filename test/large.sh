@@ -64,3 +64,16 @@ expect_filled_around_must 10000 100
 messages 200000 200000 1 > mailbox
 expect_filled 200000
 expect_filled_around_must 200000 2
+
+# Deep HTML with no end tags, and a text whose every line is like a new item or a From line.
+awk 'BEGIN {
+  from = "From a@example.org Mon Jan  4 09:00:00 2027"
+  printf "%s\nSubject: [S] Page\nContent-Type: text/html\n\n", from
+  for (i = 0; i < 200000; i++) printf "<table><td><ul><li><p hidden>old<p>new</b></div>"
+  for (i = 0; i < 200000; i++) printf "</ul></table>"
+  printf "\n\n%s\nSubject: [S] Lines\n\n", from
+  for (i = 0; i < 200000; i++) printf "See @@ %d new From From\n", i
+}' > mailbox
+"$PROGRAM" list --text mailbox 2> warnings | sed 's/^@@ ?/@@ 1/' > worksheet
+"$PROGRAM" pack mailbox --scores worksheet --budget 1200000 --preview 2> warnings > out
+grep -qF 'Chose 2 of 2: 1200000 of 1200000 words' out || { head -3 out; exit 1; }
