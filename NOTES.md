@@ -1,9 +1,9 @@
 # Notes
 
 ## Open questions about the spec
-- **What if the `must` items leave no room for another section?** A section is still owed a place if
-  it has an item that fits the whole budget (rule 2), so there's no draft, and I'm told a budget
-  that works. The alternative is a draft without that section.
+- **Should a `@@#` note of my own be refused if it has a `new` item in it?** Notes are ignored, so I
+  can put an item aside with one. But an item that's joined to the end of my note by mistake is then
+  ignored too, even if it has `must`.
 
 ## Rules that must always hold
 1. The items picked for me never add up to more words than my budget.
@@ -19,8 +19,8 @@
    of any plain text that it doesn't read and that has other words.
 9. A draft's file is only removed if I changed it and it was copied, if it's blank, or if it's
    unchanged after my editor failed.
-10. A worksheet that I only score is accepted, and gives the same draft as the short sheet with those
-    scores, whatever senders put in their names, subjects and text.
+10. A worksheet that I only score is accepted, and gives the same draft as the short sheet with
+    those scores, whatever senders put in their names, subjects and text.
 11. Each item in the draft has the text that I left on the worksheet, and the choice is the best for
     those words.
 12. Packing never changes my worksheet or my mailbox.
@@ -47,9 +47,9 @@
   with every such id, ahead of any items that are unscored, missing or have no words.
 - On a worksheet, a line of text that begins with `@@`, after any spaces, is printed with one more
   space in front, and loses one when it's read. A tab or a no-break space isn't such a space.
-- A `new` item that's joined to a `@@` line, or to the note that was printed below one, is refused as
-  it is in an item's text. My own notes may say anything. A sender's line that's like a `new` item
-  only stays text while it's unchanged, and its item is in the mailbox.
+- A `new` item that's joined to a `@@` line, or to the note that was printed below one, is refused
+  as it is in an item's text. My own notes may say anything. A sender's line that's like a `new`
+  item only stays text while it's unchanged, and its item is in the mailbox.
 - The parts of a `@@` line are set apart by spaces, so `@@5` is a bad line. `must` and `skip` may be
   in any case, but `new` is an id, and is in lower case.
 - A `@@` line with no heading is a bad line, even with `skip`. A heading of nothing but characters
@@ -80,15 +80,16 @@
 - Another version of the text is one that's sent as an alternative to it, isn't marked as an
   attachment, and is plain text, HTML, or formatted text with no file name. A calendar invitation is
   always an attachment, and so is a text file that's bundled with a version and isn't read.
-- Plain text that isn't read needs no warning if it has no words, or the same words in the same order
-  as the item or as one of the parts that were read. Spacing and bullets don't matter, but case and a
-  word's punctuation do.
+- Plain text that isn't read needs no warning if it has no words, or the same words in the same
+  order as the item or as one of the parts that were read. Spacing and bullets don't matter, but
+  case and a word's punctuation do.
 - HTML that isn't read is judged in the same way, if its text has no plain version with words, or
   only a later one that follows a blank one, as a footer may.
 - Control characters and runs of blank lines are removed from bodies and from a worksheet's text.
   Flowed lines in mail are rejoined.
-- A heading has its mark, `===` or `---`, at both ends and none between, so text that's joined to one
-  is counted. In a section's name or a title, a run of three or more `-` or `=` is shortened to two.
+- A heading has its mark, `===` or `---`, at both ends and none between, so text that's joined to
+  one is counted. In a section's name or a title, a run of three or more `-` or `=` is shortened to
+  two.
 - A body line whose first word is a mark is indented by a space, so that it's still counted.
 - There's no draft if no item fits. A draft with no words, or from an editor that exits with an
   error, isn't copied.
