@@ -1,8 +1,7 @@
 import ./body
-import ./samples { file, leaf, multipart, plain }
+import ./samples { body_of, file, leaf, multipart, plain }
 
-fn body_in(message: Str) -> body.Body { body.extract(mime.parse(message, mime.Limits {}).0) }
-fn unread_in(message: Str) -> List<Text> { body_in(message).unread }
+fn unread_in(message: Str) -> List<Text> { body_of(message).unread }
 
 test "another version of the text isn't an attachment" {
   page = leaf("text/html", "Hello", "; name=message.html")
@@ -57,7 +56,7 @@ test "HTML that has the only words of a notice is an attachment, if a footer is 
 
 test "a footer that's sent as a last version is an attachment, and isn't the text" {
   page = leaf("text/html", "<p>Saturday at ten.</p>")
-  expect body_in(multipart("alternative", [plain("Saturday at ten."), page, plain("List footer")]))
+  expect body_of(multipart("alternative", [plain("Saturday at ten."), page, plain("List footer")]))
     == body.Body { text: "Saturday at ten.", is_damaged: false, unread: ["text/plain"] }
 }
 
@@ -70,7 +69,7 @@ fn bundle(page: Str, others: [Text], at: Size) -> Text {
 test "a text file is an attachment if it comes before the HTML that it's bundled with" {
   minutes = leaf("text/plain", "The vote was 5-2.", "; name=minutes.txt")
   versions = [plain("See the minutes."), bundle("See the minutes.", [minutes], 1)]
-  expect body_in(multipart("alternative", versions))
+  expect body_of(multipart("alternative", versions))
     == body.Body { text: "See the minutes.", is_damaged: false, unread: ["minutes.txt"] }
 }
 
@@ -105,7 +104,7 @@ test "the first plain version with words is read, and any text that says somethi
   }
 
   message = multipart("alternative", sent)
-  found = body_in(if is_nested { multipart("mixed", [message, plain("")]) } else { message })
+  found = body_of(if is_nested { multipart("mixed", [message, plain("")]) } else { message })
   plain_wordings = versions.filter_map(one => if one is :as_text(wording) { wording } else { none })
   first = plain_wordings.first_where(wording => wording is not :blank)
   if first is some(wording) { expect found.text == wording.text and not found.is_from_html }
@@ -142,6 +141,6 @@ test "a footer or a file that's beside the HTML doesn't make a plain version of 
   )
 
   found =
-    body_in(multipart("alternative", each([plain("Hello"), version], [version, plain("Hello")])))
+    body_of(multipart("alternative", each([plain("Hello"), version], [version, plain("Hello")])))
   expect found.text == "Hello" and found.unread.join(" ") == names
 }

@@ -1,10 +1,7 @@
 // Pulls the plain text out of a message, whatever its parts, encodings and attachments.
-import html
-import unicode
 import extra/mime
-import html/appearance
 import ./attachments
-import ./end_tags
+import ./plain_text
 import ./words
 
 // `is_damaged` means that some of the text couldn't be decoded, and is missing or replaced.
@@ -26,7 +23,7 @@ fn body_from(message: mime.Part, parts: [mime.Part]) -> Body {
       part.text_lossy()
     }
 
-    piece = tidy(plain_text(part.headers, decoded))
+    piece = plain_text.tidy(plain_text.of(part.headers, decoded))
     if piece.is_empty() { continue }
     if part.headers.content_type() == "text/html" { is_from_html = true }
     pieces.push(piece)
@@ -67,8 +64,9 @@ fn with_other_words(
   known = Set.of(pieces.map(words.bare) + [words.bare(pieces.join(" ")), ""])
   others.filter(part => {
     // A part's uuencoded files aren't its words, and have their own warnings.
-    text = part.body_parts("text/plain").map(piece => plain_text(piece.headers, piece.text_lossy()))
-    not known.has(words.bare(tidy(text.join("\n"))))
+    text =
+      part.body_parts("text/plain").map(piece => plain_text.of(piece.headers, piece.text_lossy()))
+    not known.has(words.bare(plain_text.tidy(text.join("\n"))))
   })
 }
 
@@ -96,160 +94,6 @@ fn is_alternative(part: mime.Part) -> Bool {
 
 fn is_plain(part: mime.Part) -> Bool { part.headers.content_type() == "text/plain" }
 
-fn has_words(part: mime.Part) -> Bool { words.has_any(plain_text(part.headers, part.text_lossy())) }
-
-fn plain_text(headers: mime.Headers, decoded: Str) -> Text {
-  if headers.content_type() == "text/html" { return html_text(decoded) }
-  if not has_parameter(headers, "format", "flowed") { return decoded }
-  unflow(decoded, has_parameter(headers, "delsp", "yes"))
-}
-
-fn has_parameter(headers: mime.Headers, name: Str, value: Str) -> Bool {
-  headers.param_lossy("content-type", name) is some(found) and found.equals_no_case_ascii(value)
-}
-
-// Rejoins the lines that the sender's program wrapped (RFC 3676). It marks each break with a space,
-// and if `deletes_space` is set, the break may be in the middle of a word.
-fn unflow(text: Str, deletes_space: Bool) -> Text {
-  var joined = "", open_depth: Int? = none
-  for line in text.lines() {
-    depth = line.skip(0, ">")
-    content = line[depth..].trim_prefix(" ")
-    is_signature_mark = content == "-- "
-    if open_depth != depth or is_signature_mark {
-      joined.add(if depth == 0 { "\n" } else { "\n{line[..depth]} " })
-    }
-
-    is_wrapped = content.ends_with(" ") and not is_signature_mark
-    joined.add(if is_wrapped and deletes_space { content.trim_suffix(" ") } else { content })
-    open_depth = if is_wrapped { depth } else { none }
-  }
-
-  joined
-}
-
-// An element whose text is to be dropped, from `start` on. Elements are numbered in order.
-type Unwanted { number: Size, start: Size }
-
-// A page's text so far. `open` has the numbers of the elements that haven't ended, by name.
-type Page {
-  text: Text = "",
-  element_count: Size = 0,
-  open: Map<Text, List<Size>> = Map(),
-  unwanted: List<Unwanted> = [],
-}
-
-// For mail that has no plain version. It keeps the words and the breaks between paragraphs. An
-// element's text is only dropped once its end is known, so a missing end tag can't lose the rest.
-fn html_text(source: Str) -> Text {
-  var page = Page {}, blocks = end_tags.OpenBlocks.new(), is_hidden = false
-  for token in html.tokenizer(source) {
-    match token {
-      :start(tag) => {
-        is_hidden = tag.name is "script" | "style" | "title"
-        page.end_without_tags(blocks.start(tag.name))
-        page.start(tag)
-      }
-      :end(name) => {
-        is_hidden = false
-        page.end_without_tags(blocks.end(name))
-        page.end(name)
-      }
-      :text(run) => if not is_hidden { page.text.add(run.replace("\r", " ").replace("\n", " ")) }
-      :comment(_) => {}
-    }
-  }
-
-  page.end_without_tags(blocks.finish())
-  page.text.lines().map(line => unicode.words(line).join(" ")).join("\n")
-}
-
-fn Page.start(edit self, tag: html.Tag) {
-  if not html.is_void(tag.name) {
-    @element_count += 1
-    @open.get_or_insert(tag.name, []).push(@element_count)
-    if is_unwanted(tag) {
-      @unwanted.push(Unwanted { number: @element_count, start: @text.size })
-    }
-  }
-
-  add_break(edit @text, tag.name)
-}
-
-fn Page.end(edit self, name: Str) {
-  if @take_open(name) is some(number) {
-    at = @unwanted.partition_point(one => one.number < number)
-    if @unwanted.get(at) is some(found) and found.number == number {
-      drop_from(edit @text, found.start)
-      @unwanted.truncate(at)
-    }
-  }
-
-  add_break(edit @text, name)
-}
-
-fn Page.end_without_tags(edit self, endings: [end_tags.Ending]) {
-  for ending in endings {
-    if ending.is_implied {
-      @end(ending.name)
-    } else {
-      // It keeps its text, and mustn't take the end tag of an element that's around it.
-      _ = @take_open(ending.name)
-      if end_tags.has_optional_end(ending.name) { add_break(edit @text, ending.name) }
-    }
-  }
-}
-
-fn Page.take_open(edit self, name: Str) -> Size? {
-  edit numbers = try @open.get(name)
-  numbers.pop()
-}
-
-// Whether the sender hid the element, or struck it out.
-fn is_unwanted(tag: html.Tag) -> Bool {
-  style = appearance.read_style(tag.get("style") else "", tag.get("hidden"))
-  tag.name is "s" | "strike" | "del" | "template" or style.is_struck or style.is_displayed == false
-}
-
-// The words on either side stay apart, if the dropped text was all that parted them.
-fn drop_from(edit text: Text, start: Size) {
-  had_gap = text[start..].bytes.any(byte => byte.is_space())
-  text.truncate(start)
-  if had_gap { text.push(' ') }
-}
-
-fn add_break(edit text: Text, tag: Str) {
-  match tag {
-    "p" => text.add("\n\n")
-    "br" => text.add("\n")
-    "td" | "th" => text.add(" ")
-    else => if appearance.separates_words(tag) and not text.trim_suffix(" ").ends_with("\n") {
-      text.add("\n")
-    }
-  }
-}
-
-// Ends lines with LF, and removes control characters, spaces at the ends of lines and extra blank
-// lines. The text is going to an editor in a terminal, and then into other people's mail.
-pub fn tidy(text: Str) -> Text {
-  var printable = ""
-  for c in text.replace("\r\n", "\n").chars {
-    if c == '\t' or unicode.category(c) is not :control {
-      printable.push_char(c)
-    } else if c.is_space() {
-      printable.push('\n')
-    }
-  }
-
-  var tidied = "", gap = ""
-  for line in printable.lines() {
-    if unicode.trim(line).is_empty() {
-      if not tidied.is_empty() { gap = "\n\n" }
-    } else {
-      tidied.add("{gap}{line.trim_end()}")
-      gap = "\n"
-    }
-  }
-
-  tidied
+fn has_words(part: mime.Part) -> Bool {
+  words.has_any(plain_text.of(part.headers, part.text_lossy()))
 }

@@ -1,5 +1,7 @@
 // Mail and marks for the other modules' tests.
 import extra/mbox
+import extra/mime
+import ./body { Body }
 import ./mailbox { Mailbox }
 import ./scores { Mark }
 
@@ -15,6 +17,8 @@ pub fn mailbox_of(messages: [Text]) -> Mailbox {
   var chunks = messages.join("").bytes.chunks(7).map(chunk => copy chunk).reversed()
   mailbox.read(() => chunks.pop())
 }
+
+pub fn body_of(message: [u8]) -> Body { body.extract(mime.parse(message, mime.Limits {}).0) }
 
 // Returns a part of a message. `header` has any more parameters of its type, and then more lines.
 pub fn leaf(content_type: Str, text: Str, header: Str = "") -> Text {

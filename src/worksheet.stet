@@ -1,7 +1,7 @@
 // The worksheet: each submission with its text, for the editor to read, score and edit.
 import unicode
-import ./body
 import ./mailbox { Mailbox, Submission }
+import ./plain_text
 import ./scores { Candidate, Mark, Scored }
 import ./subject { Subject }
 import ./words
@@ -365,5 +365,5 @@ fn item_at(lines: [Str], at: Size) -> Item? {
 // byte order mark that the mailed text begins with.
 fn text_of(below: [Str]) -> Text {
   own = below[..below.find_where(starts_item) else below.size]
-  body.tidy("\n" + own.filter(line => not is_note(line)).map(unescaped).join("\n"))
+  plain_text.tidy("\n" + own.filter(line => not is_note(line)).map(unescaped).join("\n"))
 }
