@@ -241,3 +241,7 @@ test "text is still dropped if its tags overlap others" {
 
   expect text_of_page(page) == "$3"
 }
+
+test "an end tag ends a hidden element's text even from inside a table" {
+  expect text_of_page("<div hidden>Old<table><td>news</div>Fair</table>") == "Fair"
+}
