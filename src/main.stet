@@ -9,7 +9,7 @@ import ./editing
 import ./editor
 import ./mailbox { Mailbox }
 import ./scores { Scored }
-import ./selection
+import ./selection { picked }
 import ./shell
 import ./worksheet
 
@@ -121,14 +121,19 @@ fn pack(file: cli.File, options: Pack) {
   claim before editing.edit_and_copy(text, budget) {
     budget == options.budget
       and last read_scores returned scored
-      and last selection.choose returned chosen
+      and last selection.choose returned picks
       and (every one in scored.candidates {
-        if one.value is :must { chosen.has(one) }
+        if one.value is :must { picked(scored.candidates, picks).has(one) }
       })
-      and draft.shows(text, scored.section_names, chosen.map(one => one.submission))
+      and draft.shows(
+        text,
+        scored.section_names,
+        picked(scored.candidates, picks).map(one => one.submission),
+      )
       and text.utf8() is some(untouched)
       and if draft.count_words(untouched) returns words {
-        words == chosen.sum(one => one.submission.words) and words <= budget
+        words == picked(scored.candidates, picks).sum(one => one.submission.words)
+          and words <= budget
       }
   }
 
@@ -149,7 +154,7 @@ fn pack(file: cli.File, options: Pack) {
 
   box = read_mailbox(file)
   Scored { section_names, candidates, .. } = read_scores(options.scores, box)
-  chosen = selection.choose(candidates, options.budget) catch e {
+  picks = selection.choose(candidates, options.budget) catch e {
     fail Failure.not_copied(match e {
       :nothing_to_pack => "there are no submissions to choose from"
       :nothing_fits => "every submission is longer than the budget"
@@ -159,7 +164,9 @@ fn pack(file: cli.File, options: Pack) {
     })
   }
 
-  Console.print(selection.summary(section_names, candidates, chosen, options.budget))
+  Console.print(selection.summary(section_names, candidates, picks, options.budget))
+  chosen = picks.map(at => candidates[at])
+  prove chosen == picked(candidates, picks)
   text = draft.compose(section_names, chosen.map(one => one.submission))
   if options.preview {
     Console.print("\n{text.trim_suffix("\n")}")

@@ -1231,3 +1231,32 @@ test "a sender's line that's like a new item stays text" with scenarios {
       == CommandResult { stdout: "{summary_lines}\n\n=== Letters ===\n\n--- Offer ---\n\n{text}\n" }
   })
 }
+
+test "the summary tells apart two of her own items that are just alike" with scenarios {
+  bins = "@@ 4 new [Council] Bins\nBins go out Friday.\n\n"
+  sheet = "@@ 1 1e6ee32d [Events] Fair\nSaturday at ten.\n\n{bins}{bins}"
+  stdout = """
+    in   score 1  3 words  [Events] Fair
+    in   score 4  4 words  [Council] Bins
+    out  score 4  4 words  [Council] Bins
+    Chose 2 of 3: 7 of 9 words, with a score of 5.
+
+    === Events ===
+
+    --- Fair ---
+
+    Saturday at ten.
+
+    === Council ===
+
+    --- Bins ---
+
+    Bins go out Friday.
+
+    """
+
+  with_tool(() => {
+    expect preview([mail("[Events] Fair", "Saturday at ten.")], sheet, 9)
+      == CommandResult { stdout }
+  })
+}

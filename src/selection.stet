@@ -41,43 +41,43 @@ pub spec fn is_allowed(candidates: [Candidate], budget: Int, picks: [Size]) -> B
     }
 }
 
-// Returns the chosen candidates, in their order. They have to be sorted by section.
-pub fn choose(candidates: [Candidate], budget: Size) -> List<Candidate> {
+// Returns the positions of the chosen candidates, which have to be sorted by section.
+pub fn choose(candidates: [Candidate], budget: Size) -> List<Size> {
   proved require scores.is_by_section(candidates)
 
-  claim if succeeds { result.sum(chosen => chosen.submission.words) <= budget }
+  claim if succeeds {
+    picked(candidates, result).sum(chosen => chosen.submission.words) <= budget
+  }
 
   // Nothing that she promised is left out.
   claim if succeeds {
     every candidate in candidates {
-      if candidate.value is :must { result.has(candidate) }
+      if candidate.value is :must { picked(candidates, result).has(candidate) }
     }
   }
 
   // Nothing gets in that she didn't ask for, and no section that could fit is shut out.
   claim if succeeds {
-    result.size > 0 and every chosen in result { candidates.has(chosen) }
+    result.size > 0 and every at in result { at < candidates.size }
   }
 
   claim if succeeds {
     every candidate in candidates {
       if candidate.submission.words <= budget {
-        any chosen in result { chosen.submission.section == candidate.submission.section }
+        any chosen in picked(candidates, result) {
+          chosen.submission.section == candidate.submission.section
+        }
       }
     }
   }
 
   // No candidate is taken twice, or out of order.
-  claim if succeeds {
-    any picks: List<Size> {
-      is_allowed(candidates, budget, picks) and result == picked(candidates, picks)
-    }
-  }
+  claim if succeeds { is_allowed(candidates, budget, result) }
 
   // If any selection keeps the rules and isn't empty, there's a result, and it scores as high.
   claim every rival: List<Size> {
     if is_allowed(candidates, budget, rival) and rival.size > 0 {
-      succeeds and score_of(result) >= score_of(picked(candidates, rival))
+      succeeds and score_of(picked(candidates, result)) >= score_of(picked(candidates, rival))
     }
   }
 
@@ -90,15 +90,15 @@ pub fn choose(candidates: [Candidate], budget: Size) -> List<Candidate> {
 
   if candidates.is_empty() { fail NoSelection.nothing_to_pack }
   items = candidates.map(as_item)
-  prove every picks: List<Size> {
-    if packing.is_selection(picks, candidates.size) {
-      is_judged_alike(candidates, items, budget, picks)
+  prove every rival: List<Size> {
+    if packing.is_selection(rival, candidates.size) {
+      is_judged_alike(candidates, items, budget, rival)
     }
   } by {
-    items_stand_in(candidates, items, budget, picks)
+    items_stand_in(candidates, items, budget, rival)
   }
 
-  chosen = packing.pack(items, budget) else {
+  picks = packing.pack(items, budget) else {
     workable = packing.next_workable_budget(items, budget)
     must_items = candidates.filter(one => one.value is :must)
     if must_items.is_empty() { fail NoSelection.crowded(workable) }
@@ -109,9 +109,9 @@ pub fn choose(candidates: [Candidate], budget: Size) -> List<Candidate> {
     fail NoSelection.crowded_with_must_items(workable)
   }
 
-  proof must_words_count(candidates, chosen, candidates.size)
-  if chosen.is_empty() { fail NoSelection.nothing_fits }
-  chosen.map(at => candidates[at])
+  proof must_words_count(candidates, picks, candidates.size)
+  if picks.is_empty() { fail NoSelection.nothing_fits }
+  picks
 }
 
 fn as_item(candidate: Candidate) -> Item {
@@ -123,35 +123,30 @@ fn as_item(candidate: Candidate) -> Item {
   }
 }
 
-// Lists each candidate as in or out, and then the totals.
+// Lists each candidate as in or out, and then the totals. `picks` is what `choose` returned.
 pub fn summary(
   section_names: [Text],
   candidates: [Candidate],
-  chosen: [Candidate],
+  picks: [Size],
   budget: Size,
 ) -> Text {
-  chosen_ids = Set.of(chosen.map(candidate => candidate.submission.id))
-  rows: List<List<Text>> = candidates.map(candidate => {
+  chosen = Set.of(picks)
+  var rows = List<List<Text>>()
+  for at, candidate in candidates {
     submission = candidate.submission
-    [
-      if chosen_ids.has(submission.id) {
-        "in"
-      } else if submission.words > budget {
-        "too long"
-      } else {
-        "out"
-      },
+    rows.push([
+      if chosen.has(at) { "in" } else if submission.words > budget { "too long" } else { "out" },
       match candidate.value {
         :score(score) => "score {score}"
         :must => "must"
       },
       submission.words.with_noun("word", "words"),
       "[{section_names[submission.section]}] {submission.title}",
-    ]
-  })
+    ])
+  }
 
-  words = chosen.sum(candidate => candidate.submission.words)
-  score = chosen.sum(candidate => Int(candidate.score()))
+  words = picks.sum(at => candidates[at].submission.words)
+  score = picks.sum(at => Int(candidates[at].score()))
   unicode.format_table(rows, [:left, :left, :right])
-    + "Chose {chosen.size} of {candidates.size}: {words} of {budget} words, with a score of {score}."
+    + "Chose {picks.size} of {candidates.size}: {words} of {budget} words, with a score of {score}."
 }

@@ -43,7 +43,7 @@ test "the choice is the best of every subset, and the shortest of the best" (
 ) {
   candidates = candidates_from(drawn)
   allowed = allowed_subsets(candidates, budget).filter(subset => not subset.is_empty())
-  chosen = choose(candidates, budget) catch reason {
+  picks = choose(candidates, budget) catch reason {
     expect allowed.is_empty()
     if reason is :crowded(workable)
         | :must_items_too_long(workable)
@@ -55,6 +55,7 @@ test "the choice is the best of every subset, and the shortest of the best" (
     return
   }
 
+  chosen = picks.map(at => candidates[at])
   expect allowed.has(chosen)
   for rival in allowed { expect rank(rival) <= rank(chosen) }
 }

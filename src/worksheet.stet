@@ -261,7 +261,7 @@ fn arrange(
     section = sections.place(heading.section)
     :worth(value) = item.mark else continue
     submission = Submission {
-      id: candidate_id(item),
+      id: item.id,
       section,
       title: heading.title,
       body: item.text,
@@ -278,11 +278,6 @@ fn arrange(
 
 spec fn has_plain_headings(mailed: Map<Text, Submission>, box: Mailbox) -> Bool {
   mailbox.is_well_formed(box) and every _, one in mailed { not one.title.has('\n') }
-}
-
-// The summary tells candidates apart by their ids, so each of her own gets a different one.
-fn candidate_id(item: Item) -> Text {
-  if item.id == own_id { "{own_id} {item.at}" } else { item.id }
 }
 
 // A heading that she hasn't changed isn't read again, since not every one would read back the same.
