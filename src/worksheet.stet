@@ -1,4 +1,6 @@
 // The worksheet: each submission with its text, for the editor to read, score and edit.
+part proofs/worksheet
+
 import unicode
 import ./mailbox { Mailbox, Submission }
 import ./plain_text
@@ -82,8 +84,12 @@ pub fn is_worksheet(sheet: Str) -> Bool { sheet.lines().any(line => line.starts_
 // The id of an item that she wrote herself.
 const own_id = "new"
 
-// An item as she left it. `at` is the position of its `@@` line, counting from 0.
-data Item { at: Size, mark: Mark, id: Text, heading: Text, text: Text }
+// An item as she left it. `at` is the position of its `@@` line, counting from 0. `below` is the
+// rest of its lines, as they're written, and `text` is what they say.
+data Item { at: Size, mark: Mark, id: Text, heading: Text, below: [Str], text: Text }
+
+// Whether it's her own or in the mailbox. Any other item takes no part in the draft.
+fn Item.is_known(self, mailed: Map<Text, Submission>) -> Bool { @id == own_id or mailed.has(@id) }
 
 spec fn is_wanted(item: Item, box: Mailbox) -> Bool {
   item.mark is not :skip and (item.id == "new" or box.submissions.any(one => one.id == item.id))
@@ -148,69 +154,69 @@ pub fn apply(sheet: Str, box: Mailbox) -> Scored {
   lines = sheet.lines()
   items = parse(lines)
   mailed = Map.of(box.submissions, submission => (submission.id, submission))
-  known = items.filter(item => item.id == own_id or mailed.has(item.id))
-  for item in items {
-    if find_buried_item(lines, item, mailed.get(item.id), box) is some(at) {
-      fail SheetError.buried_item(at + 1)
+  known = items.filter(item => item.is_known(mailed))
+  unknown = items.filter(item => not item.is_known(mailed))
+  for item in items { refuse_buried_item(item, mailed.get(item.id), box) }
+
+  // This comes before the rest, since a mistyped id also leaves its item missing.
+  unknown_must = unknown.filter(item => item.mark is :worth(:must))
+  if not unknown_must.is_empty() { fail SheetError.unknown_must(sorted_ids(unknown_must)) }
+  (section_names, candidates) = arrange(known, mailed, box)
+  refuse_unfinished(known, lines, box)
+  proof wanted_items_are_known(items, known, mailed, box)
+  Scored { section_names, candidates, unknown_ids: sorted_ids(unknown) }
+}
+
+fn sorted_ids(items: [Item]) -> List<Text> { items.map(item => item.id).sorted() }
+
+fn refuse_unfinished(items: [Item], lines: [Str], box: Mailbox) {
+  claim if succeeds {
+    (every item in items { item.mark is not :blank }) and every submission in box.submissions {
+      any item in items { item.id == submission.id }
     }
   }
 
-  // This comes before the rest, since a mistyped id also leaves its item missing.
-  unknown_must = items.filter(
-    item => item.mark is :worth(:must) and item.id != own_id and not mailed.has(item.id)
-  )
-  if not unknown_must.is_empty() {
-    fail SheetError.unknown_must(unknown_must.map(item => item.id).sorted())
-  }
-
-  (section_names, candidates) = arrange(known, mailed, box)
-
-  unscored: List<Text> = known.filter(item => item.mark is :blank).map(item => lines[item.at])
-  ids = Set.of(known.map(item => item.id))
+  unscored: List<Text> = items.filter(item => item.mark is :blank).map(item => lines[item.at])
+  ids = Set.of(items.map(item => item.id))
   missing = box.submissions.filter(submission => not ids.has(submission.id))
   if not unscored.is_empty() or not missing.is_empty() {
     fail SheetError.unfinished(unscored, blank_items(box, missing))
   }
-
-  // With no `?` left, the items that were arranged are just those that she wants.
-  prove every item in known { item.mark is not :blank }
-  prove every item in items {
-    is_wanted(item, box) == (known.has(item) and item.mark is :worth(_))
-  }
-
-  prove known.count(item => item.mark is :worth(_))
-    == items.count(item => (item.id == own_id or mailed.has(item.id)) and item.mark is :worth(_))
-  prove items.count(item => (item.id == own_id or mailed.has(item.id)) and item.mark is :worth(_))
-    == items.count(item => is_wanted(item, box))
-
-  unknown_ids = items.map(item => item.id).filter(id => not ids.has(id)).sorted()
-  Scored { section_names, candidates, unknown_ids }
 }
 
-// Returns the first of this item's lines that has another item of hers inside it, which would be
-// lost. What came in the item's mail is left alone, so that no sender can get her sheet refused.
-fn find_buried_item(lines: [Str], item: Item, original: read Submission?, box: Mailbox) -> Size? {
+// An item of hers would be lost if it were inside another, so the first line that has one is
+// refused. What came in the mail is left alone, so that no sender can get her sheet refused.
+fn refuse_buried_item(item: Item, original: read Submission?, box: Mailbox) {
   if has_new_item(item.heading) and item.heading != original.map(one => box.heading(one)) {
-    return item.at
+    fail SheetError.buried_item(item.at + 1)
   }
 
-  may_be_in_text = has_new_item(item.text)
-  mailed_lines = Set.of((original?.body else "").split('\n').filter(has_new_item))
-  for at in item.at + 1..lines.size {
-    line = lines[at]
-    if starts_item(line) { break }
-    if is_note(line) {
-      // Her own notes may say anything, but the printed one may have had a line joined to it.
-      if original is some(one) and line.strip_prefix(note_for(one)) is some(joined) {
-        if has_new_item(joined) { return at }
-      }
-    } else if may_be_in_text {
-      text = text_of([line])
-      if has_new_item(text) and not mailed_lines.has(text) { return at }
-    }
+  in_note = item.below.find_where(line => is_joined_to_note(line, original))
+  in_text = find_in_text(item, original?.body else "")
+  if [in_note, in_text].filter_map(found => found).min() is some(offset) {
+    at = item.at + 1 + offset
+    fail SheetError.buried_item(at + 1)
   }
+}
 
-  none
+// Her own notes may say anything, but the printed one may have had a new item joined to it.
+fn is_joined_to_note(line: Str, original: read Submission?) -> Bool {
+  is_note(line)
+    and original is some(submission)
+    and line.strip_prefix(note_for(submission)) is some(joined)
+    and has_new_item(joined)
+}
+
+// Returns the position in `item.below` of the first line of text that has a new item, and that
+// isn't a line of the mail.
+fn find_in_text(item: Item, mailed_text: Str) -> Size? {
+  // Tidying each line by itself takes time, so the whole text is tried first.
+  if not has_new_item(item.text) { return none }
+  mailed_lines = Set.of(mailed_text.split('\n').filter(has_new_item))
+  item.below.find_where(line => {
+    text = text_of([line])
+    has_new_item(text) and not mailed_lines.has(text)
+  })
 }
 
 // Whether it has `@@`, a mark and `new` in a row, whatever comes before them.
@@ -312,7 +318,7 @@ fn parse(lines: [Str]) -> List<Item> {
     every item in result {
       item.at < lines.size
         and gives(lines[item.at], item.id, item.mark)
-        and item.text == text_of(lines[item.at + 1..])
+        and item.text == text_of(up_to_next_item(lines[item.at + 1..]))
     }
   }
 
@@ -353,12 +359,14 @@ fn item_at(lines: [Str], at: Size) -> Item? {
   mark = try scores.parse_mark(written)
   heading = fields[3..].join(" ")
   if subject.one_line(heading).is_empty() { return none }
-  Item { at, mark, id, heading, text: text_of(lines[at + 1..]) }
+  below = up_to_next_item(lines[at + 1..])
+  Item { at, mark, id, heading, below, text: text_of(below) }
 }
 
-// Reads up to the next item. A line break goes before the first line too, or `tidy` would drop a
-// byte order mark that the mailed text begins with.
-fn text_of(below: [Str]) -> Text {
-  own = below[..below.find_where(starts_item) else below.size]
-  plain_text.tidy("\n" + own.filter(line => not is_note(line)).map(unescaped).join("\n"))
+fn up_to_next_item(lines: [Str]) -> [Str] { lines[..lines.find_where(starts_item) else lines.size] }
+
+// A line break goes before the first line too, or `tidy` would drop a byte order mark that the
+// mailed text begins with.
+fn text_of(lines: [Str]) -> Text {
+  plain_text.tidy("\n" + lines.filter(line => not is_note(line)).map(unescaped).join("\n"))
 }
