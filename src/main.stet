@@ -11,6 +11,7 @@ import ./mailbox { Mailbox }
 import ./scores { Scored }
 import ./selection { picked }
 import ./shell
+import ./short_sheet
 import ./worksheet
 
 // Packs a week's submissions into a newsletter digest that fits a word budget.
@@ -97,7 +98,7 @@ fn run(command: Command) {
 
 fn list(file: cli.File, options: Listing) {
   box = read_mailbox(file)
-  sheet = if options.text { worksheet.blank_sheet(box) } else { scores.blank_sheet(box) }
+  sheet = if options.text { worksheet.blank_sheet(box) } else { short_sheet.blank_sheet(box) }
   Console.print(sheet.trim_end())
 }
 
@@ -264,7 +265,7 @@ fn read_scores(file: cli.File, box: Mailbox) -> Scored {
       and if worksheet.is_worksheet(sheet) {
         worksheet.apply(sheet, box) returns whole and result == whole
       } else {
-        scores.apply(sheet, box) returns whole and result == whole
+        short_sheet.apply(sheet, box) returns whole and result == whole
       }
   }
 
@@ -273,17 +274,19 @@ fn read_scores(file: cli.File, box: Mailbox) -> Scored {
   }
 
   // A sheet that's accepted isn't refused here.
-  claim if scores.apply returned _ or worksheet.apply returned _ { succeeds }
+  claim if short_sheet.apply returned _ or worksheet.apply returned _ { succeeds }
 
   sheet = io.read_text(file.path()) catch e { fail Failure.bad_input("{e}") }
-  scored = if worksheet.is_worksheet(sheet) {
-    worksheet.apply(sheet, box) catch e {
-      message = "{file.text()}: {e}"
-      if e is :unfinished(_, missing) { fail Failure.unfinished(message, missing) }
-      fail Failure.bad_input(message)
+  scored = {
+    if worksheet.is_worksheet(sheet) {
+      worksheet.apply(sheet, box)
+    } else {
+      short_sheet.apply(sheet, box)
     }
-  } else {
-    scores.apply(sheet, box) catch e { fail Failure.bad_input("{file.text()}: {e}") }
+  } catch e {
+    message = "{file.text()}: {e}"
+    if e is :unfinished(_, missing) { fail Failure.unfinished(message, missing) }
+    fail Failure.bad_input(message)
   }
 
   for id in scored.unknown_ids {

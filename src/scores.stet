@@ -1,23 +1,30 @@
-// The score sheet: a line for each submission, on which the editor writes what it's worth.
-import unicode
-import ./mailbox { Mailbox, Submission }
+// What both kinds of sheet share: the marks that she writes, what a sheet gives if it's accepted,
+// and why it may be refused.
+import ./mailbox { Submission }
 import ./packing { Score }
 import ./words
 
 pub const instructions =
   "# Replace each ? with a whole number (higher is better), or with must or skip.\n"
 
-pub fn blank_sheet(box: Mailbox) -> Text { instructions + blank_lines(box, box.submissions) }
+pub type Mark = worth(Value) | skip | blank
 
-fn blank_lines(box: Mailbox, submissions: [Submission]) -> Text {
-  rows: List<List<Text>> = submissions.map(submission => [
-    "?",
-    submission.id,
-    submission.words.with_noun("word", "words"),
-    box.heading(submission),
-  ])
+pub fn parse_mark(written: Str) -> Mark? {
+  match written.lower_ascii() {
+    "?" => :blank
+    "skip" => :skip
+    "must" => :worth(:must)
+    else => :worth(:score(try Score.of(try written.parse_digits(10))))
+  }
+}
 
-  unicode.format_table(rows, [:left, :left, :right])
+pub spec fn is_written_as(mark: Mark, written: Str) -> Bool {
+  match mark {
+    :worth(:score(score)) => written.parse_digits(10) is some(number) and number == score
+    :worth(:must) => written.lower_ascii() == "must"
+    :skip => written.lower_ascii() == "skip"
+    :blank => written.lower_ascii() == "?"
+  }
 }
 
 // An item either competes by its score, or must run.
@@ -54,153 +61,46 @@ pub spec fn is_well_formed(scored: Scored) -> Bool {
     }
 }
 
-// `unscored` holds the lines that the sheet lacks.
-pub type SheetError =
-  | bad_line(Size)
-  | repeated_id(Size)
-  | unknown_must(ids: List<Text>)
-  | unscored(Text)
+pub type SheetKind = short_sheet | worksheet
 
+// `line` counts from 1. `unscored` has a line for each item that has no mark yet, and `missing` has
+// the items that a worksheet lacks, whole. Only a worksheet can have the last three.
+pub type SheetError =
+  | bad_line(line: Size, SheetKind)
+  | repeated_id(line: Size)
+  | unknown_must(ids: List<Text>)
+  | unfinished(unscored: List<Text>, missing: Text)
+  | stray_text(line: Size)
+  | buried_item(line: Size)
+  | no_words(line: Size)
+
+// The missing items themselves are left for the caller to print below this.
 pub SheetError is Shown {
   fn text(self) -> Text {
+    a_score = "a score (a whole number from 0 to {u32.max_value()}, must or skip)"
     match self {
-      :bad_line(number) => "line {number} should begin with a score (a whole number from 0 to {u32.max_value()}, must or skip) and an id"
-      :repeated_id(number) => "line {number} has an id that's already on the sheet"
-      :unknown_must(ids) => unknown_must_message(ids)
-      :unscored(lines) => "these items need a score, must or skip:\n{lines.trim_end()}"
+      :bad_line(line, :short_sheet) => "line {line} should begin with {a_score} and an id"
+      :bad_line(line, :worksheet) => "line {line} should have @@, {a_score}, an id and a heading"
+      :repeated_id(line) => "line {line} has an id that's already on the sheet"
+      :unknown_must(ids) => "these ids have must, but aren't in the mailbox: {ids.join(", ")}"
+      :unfinished(unscored, missing) => unfinished_message(unscored, missing)
+      :stray_text(line) => "line {line} has text before the first item"
+      :buried_item(line) => "line {line} has a new item, but @@ has to start its line"
+      :no_words(line) => "line {line} scores an item that has no words"
     }
   }
 }
 
-pub fn unknown_must_message(ids: [Text]) -> Text {
-  "these ids have must, but aren't in the mailbox: {ids.join(", ")}"
-}
-
-pub type Mark = worth(Value) | skip | blank
-
-// The line's first two words are this mark and this id.
-spec fn gives(line: Str, id: Str, mark: Mark) -> Bool {
-  fields = unicode.words(line)
-  fields.size >= 2 and fields[1] == id and is_written_as(mark, fields[0])
-}
-
-// The line says must, and this is the id that follows.
-spec fn promised_id(line: Str) -> Str? {
-  fields = unicode.words(line)
-  if fields.size >= 2 and fields[0].lower_ascii() == "must" { fields[1] } else { none }
-}
-
-pub spec fn is_written_as(mark: Mark, written: Str) -> Bool {
-  match mark {
-    :worth(:score(score)) => written.parse_digits(10) is some(number) and number == score
-    :worth(:must) => written.lower_ascii() == "must"
-    :skip => written.lower_ascii() == "skip"
-    :blank => written.lower_ascii() == "?"
-  }
-}
-
-// Every submission needs a mark, so that one that arrived late isn't passed over unseen.
-pub fn apply(sheet: Str, box: Mailbox) -> Scored {
-  // Each candidate is one of the submissions, with the score or must that's beside its own id.
-  claim if succeeds {
-    every candidate in result.candidates {
-      box.submissions.has(candidate.submission) and any line in sheet.lines() {
-        gives(line, candidate.submission.id, :worth(candidate.value))
-      }
-    }
+fn unfinished_message(unscored: [Text], missing: Str) -> Text {
+  var lines = List<Text>()
+  if not unscored.is_empty() {
+    lines.push("these items need a score, must or skip:")
+    lines.extend(unscored)
   }
 
-  // A submission is only passed over if she wrote skip beside its id.
-  claim if succeeds {
-    every submission in box.submissions {
-      result.candidates.any(candidate => candidate.submission == submission)
-        or any line in sheet.lines() { gives(line, submission.id, :skip) }
-    }
+  if not missing.is_empty() {
+    lines.push("these items aren't on the worksheet, so paste them in:")
   }
 
-  // No line with must is ignored.
-  claim if succeeds {
-    every line in sheet.lines() {
-      if promised_id(line) is some(id) {
-        any one in result.candidates { one.submission.id == id and one.value is :must }
-      }
-    }
-  }
-
-  // No submission is a candidate twice, and no score is used for two.
-  claim if succeeds {
-    every later, one in result.candidates {
-      every earlier in 0..later {
-        result.candidates[earlier].submission.id != one.submission.id
-      }
-    }
-  }
-
-  claim if succeeds { result.section_names == box.section_names }
-  claim if succeeds and mailbox.is_by_section(box.submissions) { is_by_section(result.candidates) }
-
-  var marks = parse(sheet), candidates = List<Candidate>(), unscored = List<Submission>()
-  spec all_marks = marks
-  for submission in box.submissions {
-    invariant every id, mark in all_marks {
-      if mark is :worth(:must) {
-        marks.get(id) == mark
-          or any one in candidates { one.submission.id == id and one.value is :must }
-      }
-    }
-
-    // A mark is removed when it's used, so no later submission can have it.
-    invariant every one in candidates {
-      box.submissions.has(one.submission) and not marks.has(one.submission.id)
-    }
-
-    match marks.swap_remove(submission.id) else :blank {
-      :worth(value) => candidates.push(Candidate { submission, value })
-      :skip => {}
-      :blank => unscored.push(submission)
-    }
-  }
-
-  // This comes first, since a mistyped id also leaves its item unscored.
-  unknown_must = marks.keys().filter(id => marks.get(id) == :worth(:must))
-  if not unknown_must.is_empty() { fail SheetError.unknown_must(unknown_must.sorted()) }
-  prove every _, mark in marks { mark is not :worth(:must) }
-  if not unscored.is_empty() { fail SheetError.unscored(blank_lines(box, unscored)) }
-  Scored { section_names: box.section_names, candidates, unknown_ids: marks.keys().sorted() }
-}
-
-// Reads each line's mark and id. The rest of a line is only there for the editor to read.
-fn parse(sheet: Str) -> Map<Text, Mark> {
-  claim if succeeds {
-    every id, mark in result {
-      any line in sheet.lines() { gives(line, id, mark) }
-    }
-  }
-
-  claim if succeeds {
-    every line in sheet.lines() {
-      if promised_id(line) is some(id) { result.get(id) == :worth(:must) }
-    }
-  }
-
-  var marks = Map<Text, Mark>()
-  for index, line in sheet.lines() {
-    fields = unicode.words(line)
-    if fields.is_empty() or fields[0].starts_with("#") { continue }
-    [written, id, ..] = fields else fail SheetError.bad_line(index + 1)
-    mark = parse_mark(written) else fail SheetError.bad_line(index + 1)
-    if marks.has(id) { fail SheetError.repeated_id(index + 1) }
-    marks[id] = mark
-  }
-
-  marks
-}
-
-pub fn parse_mark(written: Str) -> Mark? {
-  match written.lower_ascii() {
-    "?" => :blank
-    "skip" => :skip
-    "must" => :worth(:must)
-    else => :worth(:score(try Score.of(try written.parse_digits(10))))
-  }
+  lines.join("\n")
 }

@@ -4,7 +4,7 @@ part proofs/worksheet
 import unicode
 import ./mailbox { Mailbox, Submission }
 import ./plain_text
-import ./scores { Candidate, Mark, Scored }
+import ./scores { Candidate, Mark, Scored, SheetError }
 import ./subject { Subject }
 import ./words
 
@@ -41,43 +41,6 @@ pub proof fn lines_are_read_back(line: Str) {
 }
 
 fn has_mark_after_spaces(line: Str) -> Bool { line.trim_start_chars(" ").starts_with("@@") }
-
-// `unscored` holds the `@@` lines that still have `?`, and `missing` the items that the sheet
-// lacks.
-pub type SheetError =
-  | bad_line(Size)
-  | repeated_id(Size)
-  | stray_text(Size)
-  | buried_item(Size)
-  | unknown_must(ids: List<Text>)
-  | no_words(Size)
-  | unfinished(unscored: List<Text>, missing: Text)
-
-// The missing items themselves are left for the caller to print below this.
-pub SheetError is Shown {
-  fn text(self) -> Text {
-    match self {
-      :bad_line(number) => "line {number} should have @@, a score (a whole number from 0 to {u32.max_value()}, must or skip), an id and a heading"
-      :repeated_id(number) => "line {number} has an id that's already on the sheet"
-      :stray_text(number) => "line {number} has text before the first item"
-      :buried_item(number) => "line {number} has a new item, but @@ has to start its line"
-      :unknown_must(ids) => scores.unknown_must_message(ids)
-      :no_words(number) => "line {number} scores an item that has no words"
-      :unfinished(unscored, missing) => {
-        var lines = List<Text>()
-        if not unscored.is_empty() {
-          lines += ["these items need a score, must or skip:"] + unscored
-        }
-
-        if not missing.is_empty() {
-          lines.push("these items aren't on the worksheet, so paste them in:")
-        }
-
-        lines.join("\n")
-      }
-    }
-  }
-}
 
 pub fn is_worksheet(sheet: Str) -> Bool { sheet.lines().any(line => line.starts_with("@@")) }
 
@@ -334,7 +297,7 @@ fn parse(lines: [Str]) -> List<Item> {
     invariant every item in items { item.id == own_id or ids.has(item.id) }
 
     if starts_item(line) {
-      item = item_at(lines, at) else fail SheetError.bad_line(at + 1)
+      item = item_at(lines, at) else fail SheetError.bad_line(at + 1, :worksheet)
       if item.id != own_id and not ids.add(item.id) { fail SheetError.repeated_id(at + 1) }
       items.push(item)
     } else if items.is_empty() and not is_note(line) and not is_blank_or_comment(line) {

@@ -1,5 +1,6 @@
 import codec
 import ./samples { leaf, mail, mailbox_of, multipart, written }
+import ./short_sheet
 
 fn fair_and_choir() -> Mailbox {
   mailbox_of([
@@ -140,14 +141,17 @@ test "a bad @@ line is refused" {
     "@@ # a note",
   )
 
-  expect read_back("@@ 1 {fair} A\nCome\n{line}\nMore") fails SheetError.bad_line(3)
+  expect read_back("@@ 1 {fair} A\nCome\n{line}\nMore") fails SheetError.bad_line(3, :worksheet)
 }
 
 test "a @@ line with no heading is refused, whatever its mark and id" {
   mark = each("5", "must", "skip", "?")
   id = each(parking, "new", "00")
   unseen = each("", " \t\u{a0}", " \u{200b}")
-  expect read_back("@@ 1 {fair} A\nCome\n@@ {mark} {id}{unseen}\nMore") fails SheetError.bad_line(3)
+  expect read_back("@@ 1 {fair} A\nCome\n@@ {mark} {id}{unseen}\nMore") fails SheetError.bad_line(
+    3,
+    :worksheet,
+  )
 }
 
 test "an id can't be repeated, even if it's skipped or isn't in the mailbox" {
@@ -269,7 +273,7 @@ fn expect_same_as_short_sheet(box: Mailbox, marks: [Text]) {
     sheet = sheet.replace("\n@@ ? {submission.id}", "\n@@ {marks[at]} {submission.id}")
   }
 
-  var expected = scores.apply(short, box)
+  var expected = short_sheet.apply(short, box)
   for edit candidate in expected.candidates { candidate.submission.sender = none }
   expect apply(sheet, box) == expected
 }

@@ -1,5 +1,7 @@
 import random
+import ./packing { Score }
 import ./samples { written }
+import ./scores { Value }
 
 fn submission(id: Str) -> Submission {
   Submission { id, section: 0, title: "About {id}", body: "Hello", words: 1 }
@@ -30,14 +32,15 @@ test "must stands in place of a score, in any case" {
 }
 
 test "an item with no score is refused, with the line to fill in" {
-  expect scores_from(each("1 aa", "1 aa\n? bb")) fails SheetError.unscored(
-    "?  bb  1 word  [Events] About bb\n"
+  expect scores_from(each("1 aa", "1 aa\n? bb")) fails SheetError.unfinished(
+    ["?  bb  1 word  [Events] About bb"],
+    "",
   )
 }
 
 test "a line that can't be read is refused" {
   line = each("7", "-1 bb", "2.5 bb", "4294967296 bb", "99999999999999999999 bb", "?5 bb", "bb 5")
-  expect scores_from("1 aa\n{line}") fails SheetError.bad_line(2)
+  expect scores_from("1 aa\n{line}") fails SheetError.bad_line(2, :short_sheet)
 }
 
 test "an item can't have two scores" {
@@ -131,7 +134,7 @@ test "a sheet is refused just when it repeats an id, has must on an unknown one 
   } else if unmarked.is_empty() {
     expect apply(sheet, three_items()) succeeds
   } else {
-    missing = blank_lines(three_items(), unmarked)
-    expect apply(sheet, three_items()) fails SheetError.unscored(missing)
+    expect apply(sheet, three_items()) fails SheetError.unfinished(unscored, "")
+      and unscored.join("\n") + "\n" == blank_lines(three_items(), unmarked)
   }
 }
