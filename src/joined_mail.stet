@@ -1,12 +1,15 @@
 // Notices a message that the mailbox's reader has taken for a part of another.
+//
+// A From line is what comes before each message in the file. Two things here may be one:
+// - Any line that begins with "From ". Prose can too, so it needs a sender or a subject below it.
+// - A dated one, which ends with "From ", a sender and a date, whatever comes before that. Prose
+//   hardly ever does, so any common field below it will do.
 import extra/mbox
 
-// A real message has at least one of these in its header.
-pub const mail_fields: List<Text> = ["from", "subject"]
+const fields_below_any: List<Text> = ["from", "subject"]
 
-// Below a From line that has a sender and a date, any of these is enough to show a header.
-const common_fields: List<Text> =
-  mail_fields + ["to", "date", "received", "return-path", "message-id", "content-type"]
+const fields_below_dated: List<Text> =
+  fields_below_any + ["to", "date", "received", "return-path", "message-id", "content-type"]
 
 // Looks for a From line with a header below it. The reader passes over one that has an unusual
 // form, that a wrong Content-Length takes in, or that has something before it on its line.
@@ -14,17 +17,17 @@ pub fn may_hide_another(message: mbox.Message) -> Bool {
   // If what's before it begins with From too, the reader takes that for a part of the sender.
   if message.sender.contains("From ") { return true }
 
-  var is_below_from = false, is_below_postmark = false
+  var is_below_from = false, is_below_dated = false
   for line in message.bytes.split('\n') {
     if line.trim().is_empty() {
       is_below_from = false
-      is_below_postmark = false
-    } else if is_below_from and has_field(line, mail_fields)
-        or is_below_postmark and has_field(line, common_fields) {
+      is_below_dated = false
+    } else if is_below_from and has_field(line, fields_below_any)
+        or is_below_dated and has_field(line, fields_below_dated) {
       return true
     } else if line.contains("From ") {
       if line.starts_with("From ") { is_below_from = true }
-      if ends_with_postmark(line.utf8_lossy()) { is_below_postmark = true }
+      if is_dated_from_line(line.utf8_lossy()) { is_below_dated = true }
     }
   }
 
@@ -35,10 +38,10 @@ fn has_field(line: [u8], fields: [Text]) -> Bool {
   line.cut(':') is (name, some(_)) and fields.any(field => name.equals_no_case_ascii(field))
 }
 
-// Whether the line ends as a mailbox's From line does, with a sender and then nothing but a date.
-fn ends_with_postmark(line: Str) -> Bool {
-  postmark = line.split_text("From ").last() else return false
-  fields = postmark.cut_text(" remote from ").0.words().list()
+// Whether the last "From " on the line is followed by a sender, and then nothing but a date.
+fn is_dated_from_line(line: Str) -> Bool {
+  after_from = line.split_text("From ").last() else return false
+  fields = after_from.cut_text(" remote from ").0.words().list()
   if fields.size < 2 { return false }
   date = fields[sender_size(fields)..]
   is_address = fields[0] == "-" or fields[0].has('@')

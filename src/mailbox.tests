@@ -435,18 +435,18 @@ test "a message that has a byte order mark before its From gets a warning" {
 }
 
 // What mail programs write after "From ".
-table Postmark | text: Str {
-  usual        | "bob@example.org Tue Jan  5 09:00:00 2027"
-  thunderbird  | "- Tue Jan 05 09:00:00 2027"
-  gmail        | "1787@xxx Tue Jan 05 09:00:00 +0000 2027"
-  local        | "root Tue Jan  5 09:00 EST 2027"
-  bounce       | "MAILER-DAEMON Tue Jan  5 09:00:00 2027 -0500"
-  pipermail    | "bob at example.org  Tue Jan  5 09:00:00 2027"
-  quoted       | `"Bob B"@example.org Tue Jan  5 09:00:00 2027`
-  uucp         | "bob Tue Jan  5 09:00:00 2027 remote from mill"
-  imap         | "bob@example.org 05-Jan-2027 09:00:00 +0000"
-  header_date  | "bob@example.org Tue, 5 Jan 2027 09:00:00 +0000"
-  iso          | "bob@example.org 2027-01-05T09:00:00Z"
+table SenderAndDate | text: Str {
+  usual             | "bob@example.org Tue Jan  5 09:00:00 2027"
+  thunderbird       | "- Tue Jan 05 09:00:00 2027"
+  gmail             | "1787@xxx Tue Jan 05 09:00:00 +0000 2027"
+  local             | "root Tue Jan  5 09:00 EST 2027"
+  bounce            | "MAILER-DAEMON Tue Jan  5 09:00:00 2027 -0500"
+  pipermail         | "bob at example.org  Tue Jan  5 09:00:00 2027"
+  quoted            | `"Bob B"@example.org Tue Jan  5 09:00:00 2027`
+  uucp              | "bob Tue Jan  5 09:00:00 2027 remote from mill"
+  imap              | "bob@example.org 05-Jan-2027 09:00:00 +0000"
+  header_date       | "bob@example.org Tue, 5 Jan 2027 09:00:00 +0000"
+  iso               | "bob@example.org 2027-01-05T09:00:00Z"
 }
 
 table Header | text: Str {
@@ -463,13 +463,13 @@ fn first_export() -> Text {
 
 test "wherever an export stops, and whatever follows, the next message is found or warned of" (
   between: Text,
-  postmark: Postmark,
+  after_from: SenderAndDate,
   header: Header,
   has_returns: Bool,
 ) {
   first = first_export()
   for kept in separator.size - 1..=first.size {
-    joined = "{first[..kept]}{between}From {postmark.text}\n{header.text}\n\nSmudge is lost.\n"
+    joined = "{first[..kept]}{between}From {after_from.text}\n{header.text}\n\nSmudge is lost.\n"
     box = mailbox_of([if has_returns { joined.replace("\n", "\r\n") } else { joined }]) catch _ {
       // The whole file is refused if text is joined to the date in its first line.
       expect kept < separator.size and not between.is_empty()
@@ -510,6 +510,6 @@ test "ordinary uses of From get no warning, even above a line that's like a head
 
 test "a From line with no header below it gets no warning" {
   below = each("", "\nThanks", "\nNote: it bounced", "\n\nSubject: Cat", "\n> Subject: Cat")
-  text = "It said From {each(Postmark.all).text}{below}"
+  text = "It said From {each(SenderAndDate.all).text}{below}"
   expect mailbox_of([mail("[Letters] Mail", text)]).warnings.is_empty()
 }

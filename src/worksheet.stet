@@ -5,6 +5,7 @@ import unicode
 import ./mailbox { Mailbox, Submission }
 import ./plain_text
 import ./scores { Candidate, Mark, Scored, SheetError }
+import ./sections { Sections }
 import ./subject { Subject }
 import ./words
 
@@ -218,7 +219,7 @@ fn arrange(
       and every one in result.1 { not one.submission.title.has('\n') }
   }
 
-  var sections = Sections {}, candidates = List<Candidate>()
+  var sections = Sections.new(), candidates = List<Candidate>()
   for at, item in items {
     invariant every done in items[..at] {
       if done.mark is :worth(_) {
@@ -257,16 +258,6 @@ fn heading_of(item: Item, original: read Submission?, box: Mailbox) -> Subject {
   }
 
   subject.parse(item.heading)
-}
-
-// The sections, in the order that they're first named, and as they're spelled there.
-type Sections { names: List<Text> = [], by_key: Map<Text, Size> = Map() }
-
-// Returns the section's position in `names`.
-fn Sections.place(edit self, name: Str) -> Size {
-  section = @by_key.get_or_insert(unicode.name_key(name), @names.size)
-  if section == @names.size { @names.push(name) }
-  section
 }
 
 fn parse(lines: [Str]) -> List<Item> {
