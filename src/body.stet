@@ -34,18 +34,15 @@ type Fate = read | ignored | warned_of
 // This is the one place that says what becomes of a part. The first rule that fits decides.
 fn fate(part: mime.Part, edit reading: Reading, files: Starts, notices: Starts) -> Fate {
   if reading.has_text_from(part) { return :read }
-  if is_picture_or_signature(part) { return :ignored }
-  if files.has(part.start) { return :warned_of }
+  if files.has(part.start) and not is_picture_or_signature(part) { return :warned_of }
   if notices.has(part.start) and reading.differs_from(part) { return :warned_of }
 
-  // What's left is blank, repeats the text, or is a formatted version of it.
+  // What's left is a picture, a signature or a formatted version, or is blank or repeats the text.
   :ignored
 }
 
 // A part is known by where it starts in the message.
 type Starts = Set<Size>
-
-fn starts_of(parts: [mime.Part]) -> Starts { Set.of(parts.map(part => part.start)) }
 
 fn names_to_warn_of(
   message: mime.Part,
@@ -54,9 +51,9 @@ fn names_to_warn_of(
 ) -> List<Text> {
   // The library's attachments include any text that has a file name, or is neither plain nor HTML.
   attachments = message.attachments()
-  var files = starts_of(attachments)
-  for start in outline.version_starts { _ = files.swap_remove(start) }
-  notices = starts_of(outline.notices)
+  versions = Set.of(outline.version_starts)
+  files = Set.of(attachments.map(part => part.start).filter(start => not versions.has(start)))
+  notices = Set.of(outline.notices.map(part => part.start))
 
   // A text with a file name is in both lists, and needn't be decoded twice.
   var parts = attachments + take outline.notices
@@ -192,7 +189,10 @@ fn Reading.differs_from(edit self, part: mime.Part) -> Bool {
 
 fn text_of(part: mime.Part) -> Text { plain_text.of(part.headers, part.text_lossy()) }
 fn is_plain(part: mime.Part) -> Bool { part.headers.content_type() == "text/plain" }
-fn is_bundle(part: mime.Part) -> Bool { part.headers.content_type() == "multipart/related" }
+
+fn is_bundle(part: mime.Part) -> Bool {
+  part.is_multipart and part.headers.content_type() == "multipart/related"
+}
 
 fn is_picture_or_signature(part: mime.Part) -> Bool {
   content_type = part.headers.content_type()
