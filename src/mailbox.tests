@@ -1,4 +1,4 @@
-import ./samples { file, leaf, mail, mailbox_of, multipart, plain }
+import ./samples { file, leaf, mail, mail_with, mailbox_of, multipart, plain, separator }
 
 fn warnings_of(box: Mailbox) -> List<Text> { box.warnings.map(warning => "{warning}") }
 
@@ -115,8 +115,6 @@ test "a message with its true length needs no quoting" {
   expect box.submissions.map(one => one.body) == ["From 10:00 on 5 May 2027"]
   expect box.warnings.is_empty()
 }
-
-const separator = "From a@example.org Mon Jan  4 09:00:00 2027\n"
 
 test "a message that's cut short gets a warning" {
   rest = each("\n\nFrom 10:00 on 5 May 2027\n\nUse Mill Lane\n", " until 10:")
@@ -262,10 +260,6 @@ test "however the file is stored, each message arrives whole or a warning points
   if is_sound { expect box.warnings.is_empty() }
 }
 
-fn mail_of(subject: Str, content: Str, header: Str = "") -> Text {
-  "{separator}Subject: {subject}\n{header}{content}\n\n"
-}
-
 fn minutes(name: Str) -> Text {
   multipart("mixed", [plain("See attached."), file("application/pdf", name)])
 }
@@ -273,7 +267,7 @@ fn minutes(name: Str) -> Text {
 fn sheet_of(box: Mailbox) -> List<Text> { box.submissions.map(one => "{one.id} {one.words}") }
 
 test "a notice in an attachment gets a warning" {
-  box = mailbox_of([mail_of("[Council] Minutes", minutes("minutes.pdf"))])
+  box = mailbox_of([mail_with("[Council] Minutes", minutes("minutes.pdf"))])
   expect sheet_of(box) == ["0e8a7b0c 2"]
   expect warnings_of(box)
     == ["message 1 ([Council] Minutes) has an attachment that isn't read: minutes.pdf"]
@@ -282,7 +276,7 @@ test "a notice in an attachment gets a warning" {
 test "a forwarded message gets a warning, by its type" {
   forwarded = leaf("message/rfc822", "Subject: [Events] Fair\n\nThe fair is on Saturday at ten.")
   content = multipart("mixed", [plain("See below."), forwarded])
-  box = mailbox_of([mail_of("Fwd: [Events] Fair", content)])
+  box = mailbox_of([mail_with("Fwd: [Events] Fair", content)])
   expect sheet_of(box) == ["6c9f80a4 2"]
   expect warnings_of(box)
     == ["message 1 ([Events] Fair) has an attachment that isn't read: message/rfc822"]
@@ -296,7 +290,7 @@ test "a file that's inside the HTML version gets a warning, on one line" {
   ])
 
   content = multipart("alternative", [plain("The programme is here."), page])
-  box = mailbox_of([mail_of("[Events] Choir", content)])
+  box = mailbox_of([mail_with("[Events] Choir", content)])
   expect sheet_of(box) == ["306fdb68 4"]
   expect warnings_of(box)
     == ["message 1 ([Events] Choir) has an attachment that isn't read: fête programme.pdf"]
@@ -305,7 +299,7 @@ test "a file that's inside the HTML version gets a warning, on one line" {
 test "a picture gets no warning, but a document does even if its message has no text" {
   tabby = multipart("mixed", [plain("Call 555-0142"), file("image/png", "tabby.png")])
   letter = multipart("mixed", [file("application/msword", "parking.doc")])
-  box = mailbox_of([mail_of("[Lost pets] Tabby", tabby), mail_of("[Letters] Parking", letter)])
+  box = mailbox_of([mail_with("[Lost pets] Tabby", tabby), mail_with("[Letters] Parking", letter)])
   expect sheet_of(box) == ["78d5eb2c 2"]
   expect warnings_of(box) == [
     "message 2 ([Letters] Parking) has an attachment that isn't read: parking.doc",
@@ -315,8 +309,8 @@ test "a picture gets no warning, but a document does even if its message has no 
 
 test "a message that repeats another's text still gets a warning for its own attachment" {
   box = mailbox_of([
-    mail_of("[Council] Minutes", minutes("minutes.pdf")),
-    mail_of("Re: [Council] Minutes", minutes("corrected.pdf")),
+    mail_with("[Council] Minutes", minutes("minutes.pdf")),
+    mail_with("Re: [Council] Minutes", minutes("corrected.pdf")),
   ])
 
   expect sheet_of(box) == ["0e8a7b0c 2"]
@@ -401,11 +395,11 @@ test "each document in a message is either in its text or warned of, in order" (
 ) {
   var documents = List<Document>()
   content = shape.sent(edit documents)
-  text = mailbox_of([mail_of("Notice", content)]).submissions.first()?.body else ""
+  text = mailbox_of([mail_with("Notice", content)]).submissions.first()?.body else ""
   unread = documents.filter(one => not text.contains(one.word))
 
   // The second message repeats the first, unless that's deleted or is folder data.
-  box = mailbox_of([mail_of("Notice", content, extra.header), mail_of("Notice", content)])
+  box = mailbox_of([mail_with("Notice", content, extra.header), mail_with("Notice", content)])
   numbers: List<Int> = if extra is :nothing { [1, 2] } else { [2] }
   expect warnings_of(box).filter(line => line.contains("attachment"))
     == numbers.flat_map(number => {
@@ -428,7 +422,7 @@ test "a message that's joined to the last line of the one before gets a warning"
 }
 
 test "a message that has a byte order mark before its From gets a warning" {
-  fair = mail_of("[Events] Fair", multipart("mixed", [plain("Saturday at ten.")]))
+  fair = mail_with("[Events] Fair", multipart("mixed", [plain("Saturday at ten.")]))
   box = mailbox_of([fair, "\u{feff}", bobs_message])
   expect sheet_of(box) == ["1e6ee32d 3"]
   expect warnings_of(box) == [fair_hides_another]
@@ -457,8 +451,8 @@ table Header | text: Str {
 
 // Returns an export with fields that the reader takes out, and text that's in no submission.
 fn first_export() -> Text {
-  parts = multipart("mixed", [plain(">From noon. From Ann"), file("image/png", "fair.png")])
-  mail_of("[Events] Fair", parts, "Status: RO\nX-Mozilla-Keys: \nX-UID: 7\n")
+  parts = multipart("mixed", [plain("From noon. From Ann"), file("image/png", "fair.png")])
+  mail_with("[Events] Fair", parts, "Status: RO\nX-Mozilla-Keys: \nX-UID: 7\n")
 }
 
 test "wherever an export stops, and whatever follows, the next message is found or warned of" (

@@ -5,7 +5,7 @@ import server/scenarios {
   CommandResult, main_host, power_loss, read_file, read_file_bytes, run_command, remove_file,
   set_disk_fault, start_command, wait, write_file,
 }
-import ./samples { mail }
+import ./samples { SmallMark, fair_and_parking, fair_mail, mail, parking_mail }
 
 fn week() -> Text {
   [
@@ -106,6 +106,9 @@ fn only_draft() -> Text {
   [path] = paths.filter(one => one.starts_with("digest-")) else panic("there's just one")
   "/here/{path}"
 }
+
+// A message about a draft that's kept ends with its path.
+fn draft_named_in(message: Str) -> Text { message.words().last() else panic("it names a file") }
 
 fn unchanged_note(budget: Int, file: Str) -> Text {
   "digest: the draft wasn't changed. If your editor is still open, save it there and run: "
@@ -215,7 +218,7 @@ test "an unchanged draft is copied and kept, since her editor may still be openi
     expect ran.exit_code == 0 and read_file("clipboard") == first_draft
     expect drafts_left() == [copy first_draft.bytes]
 
-    kept = ran.stderr.words().last() else panic("it says where the draft is")
+    kept = draft_named_in(ran.stderr)
     expect ran.stderr == unchanged_note(8, kept)
     write_file(kept, "Trimmed later\n")
     expect run_command("resume --budget 8 {kept}").exit_code == 0
@@ -375,7 +378,7 @@ test "a draft that wasn't copied is kept, and can be finished later" with scenar
     write_file("typed", typed)
     write_file(trouble, "")
     ran = run_command(pack_eight)
-    kept = ran.stderr.words().last() else panic("it says where the draft is")
+    kept = draft_named_in(ran.stderr)
     resume = "resume --budget 8 {kept}"
     expect ran == CommandResult {
       exit_code: 1,
@@ -425,7 +428,7 @@ test "a draft that isn't saved as UTF-8 is refused, and kept byte for byte" with
     ran = run_command(pack_eight)
     expect ran.exit_code == 1 and read_file("clipboard") is none
     expect ran.stderr.lines()[0] == "digest: not copied: the draft has to be saved as UTF-8"
-    kept = ran.stderr.words().last() else panic("it says where the draft is")
+    kept = draft_named_in(ran.stderr)
     expect read_file_bytes(kept) == typed
 
     write_file("typed", "café one")
@@ -452,7 +455,7 @@ test "edits are kept even if the disk fills while the editor is open" with scena
     expect process.wait_for_exit(1m) == 1
     expect process.stderr().lines()[0]
       == "digest: not copied: the draft is 1 word over budget (2 of 1)"
-    expect read_file(process.stderr().words().last() else panic("it names a file")) == "one two"
+    expect read_file(draft_named_in(process.stderr())) == "one two"
   })
 }
 
@@ -519,7 +522,7 @@ test "whatever she saves is either copied or kept, exactly" (typing: Typing, tro
       expect ran.stderr == "digest: not copied: the draft has no words\n"
       expect drafts_left().is_empty()
     } else {
-      expect read_file_bytes(ran.stderr.words().last() else panic("it names a file")) == typed
+      expect read_file_bytes(draft_named_in(ran.stderr)) == typed
     }
   })
 }
@@ -565,28 +568,13 @@ test "two runs at once keep their own drafts" with scenarios {
       (start_command("resume b -b 1"), "second draft"),
     ]
     for (process, _) in runs { expect process.wait_for_exit(1m) == 1 }
-    for (process, text) in runs {
-      expect read_file(process.stderr().words().last() else panic("it names a file")) == text
-    }
+    for (process, text) in runs { expect read_file(draft_named_in(process.stderr())) == text }
   })
 }
 
-// The numbers are small so that ties and exact fits are common. A score of 4 stands for skip,
-// and 5 for must.
-type Sent { section: Size, words: Size, score: Size }
-  where section < 3 and 1 <= words <= 4 and score <= 5
-
-fn Sent.mark(self) -> Text {
-  match @score {
-    4 => "skip"
-    5 => "must"
-    else => "{@score}"
-  }
-}
-
-fn Sent.points(self) -> Size {
-  if @score < 4 { @score } else { 0 }
-}
+// The numbers are small so that ties and exact fits are common.
+type Sent { section: Size, words: Size, mark: SmallMark }
+  where section < 3 and 1 <= words <= 4 and mark.points <= 3
 
 type Week = List<Sent> where it.size <= 5
 type SmallBudget = Size where 1 <= it <= 12
@@ -599,11 +587,10 @@ fn allowed_subsets(sent: Week, budget: Size) -> List<List<Size>> {
   var subsets: List<List<Size>> = [[]]
   for at, item in sent {
     longer = subsets.map(subset => subset + [at])
-    if item.score < 4 { subsets += longer }
-    if item.score == 5 { subsets = longer }
+    if item.mark is :must { subsets = longer } else if item.mark is not :skip { subsets += longer }
   }
 
-  fitting = sent.filter(item => item.score != 4 and item.words <= budget)
+  fitting = sent.filter(item => item.mark is not :skip and item.words <= budget)
   subsets.filter(subset => {
     1 <= subset.sum(at => sent[at].words) <= budget
       and fitting.all(item => subset.any(at => sent[at].section == item.section))
@@ -625,7 +612,7 @@ test "from the mailbox to the clipboard, the digest is the best that's allowed" 
     for at, item in sent {
       line =
         listed.lines().first_where(one => one.ends_with("Title {at}")) else panic("it's listed")
-      sheet.add(line.replace("?", item.mark()) + "\n")
+      sheet.add(line.replace("?", item.mark.text) + "\n")
     }
 
     write_file("sheet", sheet)
@@ -648,8 +635,8 @@ test "from the mailbox to the clipboard, the digest is the best that's allowed" 
     }
 
     expect allowed.has(chosen.sorted())
-    expect chosen.sum(at => sent[at].points())
-      == allowed.map(subset => subset.sum(at => sent[at].points())).max()
+    expect chosen.sum(at => sent[at].mark.points)
+      == allowed.map(subset => subset.sum(at => sent[at].mark.points)).max()
     expect ran.exit_code == 0
     expect ran.stdout.lines().last()
       == "Copied to the clipboard: {chosen.sum(at => sent[at].words)} of {budget} words."
@@ -746,7 +733,7 @@ test "what she trims on a worksheet makes room, and a section that now fits is o
 
 test "a worksheet moves and retitles items, and orders and spells the sections" with scenarios {
   messages = [
-    mail("[Events] Fair", "Saturday at ten."),
+    fair_mail(),
     mail("Reminder: quiz", "Quiz night is Tuesday."),
     mail("[Lost pet] Tabby", "Call 555-0142."),
     mail("[Lost pets] Spaniel", "Found, thank you."),
@@ -792,10 +779,6 @@ test "a worksheet moves and retitles items, and orders and spells the sections" 
 }
 
 test "a worksheet that's refused gives no draft, and says what to mend" with scenarios {
-  messages = [
-    mail("[Events] Fair", "Saturday at ten."),
-    mail("[Letters] Parking", "We need more of it."),
-  ]
   fair = "# Mine\n\n@@ 5 1e6ee32d [Events] Fair\nSaturday at ten.\n\n"
   unscored = "these items need a score, must or skip:\n@@ ? 1e6ee32d [Events] Fair"
   missing = "these items aren't on the worksheet, so paste them in:\n\n"
@@ -827,7 +810,7 @@ test "a worksheet that's refused gives no draft, and says what to mend" with sce
 
   with_tool(() => {
     refused = CommandResult { exit_code: 2, stderr: "digest: sheet: {message}\n" }
-    expect preview(messages, sheet, 20) == refused
+    expect preview(fair_and_parking(), sheet, 20) == refused
     expect run_command("pack mail -s sheet -b 20") == refused
   })
 }
@@ -879,8 +862,7 @@ test "her own items compete like any other" with scenarios {
     """
 
   with_tool(() => {
-    expect preview([mail("[Events] Fair", "Saturday at ten.")], sheet, 12)
-      == CommandResult { stdout }
+    expect preview([fair_mail()], sheet, 12) == CommandResult { stdout }
   })
 }
 
@@ -948,7 +930,7 @@ type Edits = List<Edit> where it.size <= 5
 
 fn Edit.section_name(self) -> Text { "{if @is_in_capitals { "S" } else { "s" }}{@left.section}" }
 
-// The draft that has just these items, by the ticket's rules on order and spelling.
+// The draft that has just these items, where a section's first item places and spells it.
 fn draft_of(edits: [Edit], chosen: [Size]) -> Text {
   var blocks = List<Text>()
   for first, one in edits {
@@ -983,7 +965,7 @@ test "from a worksheet to the clipboard, the digest is the best for the words th
     for at, one in edits {
       id = listed.first_where(line => line.ends_with("Mail {at}"))?.words().get(2) else "new"
       sheet.add(
-        "@@ {one.left.mark()} {id} [{one.section_name()}] Title {at}\n{text_of(at, one.left)}\n"
+        "@@ {one.left.mark.text} {id} [{one.section_name()}] Title {at}\n{text_of(at, one.left)}\n"
       )
     }
 
@@ -999,17 +981,17 @@ test "from a worksheet to the clipboard, the digest is the best for the words th
 
     chosen = allowed.first_where(subset => draft_of(edits, subset) == digest)
     expect ran.exit_code == 0 and chosen is not none
-    expect chosen?.sum(at => left[at].points())
-      == allowed.map(subset => subset.sum(at => left[at].points())).max()
+    expect chosen?.sum(at => left[at].mark.points)
+      == allowed.map(subset => subset.sum(at => left[at].mark.points)).max()
   })
 }
 
 fn meeting_week() -> List<Text> {
   [
-    mail("[Events] Fair", "Saturday at ten."),
+    fair_mail(),
     mail("[Events] Choir", "New voices welcome on Fridays."),
     mail("[Events] Annual meeting", "The annual meeting is on 3 March."),
-    mail("[Letters] Parking", "We need more of it."),
+    parking_mail(),
   ]
 }
 
@@ -1056,7 +1038,7 @@ test "a must item runs in its usual place, and the scored ones compete for the r
 
 test "her own item can have must, and then stands for its section" with scenarios {
   messages = [
-    mail("[Events] Fair", "Saturday at ten."),
+    fair_mail(),
     mail("[Events] Choir", "New voices welcome on Fridays."),
     mail("[Council] Bins", "Bins go out Friday."),
   ]
@@ -1108,7 +1090,8 @@ test "her own item can have must, and then stands for its section" with scenario
   })
 }
 
-test "several items can have must, even on an old sheet, and ties go as ever" with scenarios {
+test "several items can have must, even on an old sheet, and a tie goes to fewer words"
+    with scenarios {
   messages = meeting_week() + [mail("[Letters] Thanks", "Thank you all.")]
   sheet = """
     # Replace each ? with a whole number (higher is better), or with skip.
@@ -1152,10 +1135,6 @@ test "several items can have must, even on an old sheet, and ties go as ever" wi
 }
 
 test "a must item can be the whole draft" with scenarios {
-  messages = [
-    mail("[Events] Fair", "Saturday at ten."),
-    mail("[Letters] Parking", "We need more of it."),
-  ]
   stdout = """
     in  must  3 words  [Events] Fair
     Chose 1 of 1: 3 of 3 words, with a score of 0.
@@ -1169,7 +1148,8 @@ test "a must item can be the whole draft" with scenarios {
     """
 
   with_tool(() => {
-    expect preview(messages, "must 1e6ee32d\nskip 133436e9\n", 3) == CommandResult { stdout }
+    expect preview(fair_and_parking(), "must 1e6ee32d\nskip 133436e9\n", 3)
+      == CommandResult { stdout }
   })
 }
 
@@ -1198,17 +1178,12 @@ test "must on an id that isn't in the mailbox is refused, on either kind of shee
   stderr = "digest: sheet: these ids have must, but aren't in the mailbox: 0badc0de\n"
   with_tool(() => {
     refused = CommandResult { exit_code: 2, stderr }
-    expect preview([mail("[Events] Fair", "Saturday at ten.")], sheet, 20) == refused
+    expect preview([fair_mail()], sheet, 20) == refused
     expect run_command("pack mail -s sheet -b 20") == refused
   })
 }
 
 test "her own item is refused, and not lost, if its @@ doesn't start the line" with scenarios {
-  messages = [
-    mail("[Events] Fair", "Saturday at ten."),
-    mail("[Letters] Parking", "We need more of it."),
-  ]
-
   (before, number) = each(("\n\u{feff}", 6), ("\n\t", 6), ("\n\n ", 7), ("", 5))
   sheet = "@@ 1 1e6ee32d [Events] Fair\nSaturday at ten.\n\n"
     + "@@ {each("skip", "2")} 133436e9 [Letters] Parking\nWe need more of it."
@@ -1216,7 +1191,7 @@ test "her own item is refused, and not lost, if its @@ doesn't start the line" w
   stderr = "digest: sheet: line {number} has a new item, but @@ has to start its line\n"
   with_tool(() => {
     refused = CommandResult { exit_code: 2, stderr }
-    expect preview(messages, sheet, 40) == refused
+    expect preview(fair_and_parking(), sheet, 40) == refused
     expect run_command("pack mail -s sheet -b 40") == refused
   })
 }
@@ -1256,7 +1231,6 @@ test "the summary tells apart two of her own items that are just alike" with sce
     """
 
   with_tool(() => {
-    expect preview([mail("[Events] Fair", "Saturday at ten.")], sheet, 9)
-      == CommandResult { stdout }
+    expect preview([fair_mail()], sheet, 9) == CommandResult { stdout }
   })
 }

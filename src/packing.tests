@@ -1,3 +1,5 @@
+import ./samples { SmallMark }
+
 fn item(section: Size, words: Size, score: Score) -> Item { Item { section, words, score } }
 
 fn required(section: Size, words: Size) -> Item {
@@ -53,12 +55,12 @@ test "a section that fits alone is owed a place, however little the required ite
   expect next_workable_budget(items, 10) == 11
 }
 
-// The numbers are small so that ties and exact fits are common. A score of 6 stands for required.
-type SmallItem { section: Size, words: Size, score: Score }
-  where section < 4 and words <= 12 and score <= 6
+// The numbers are small so that ties and exact fits are common.
+type SmallItem { section: Size, words: Size, mark: SmallMark }
+  where section < 4 and words <= 12 and mark is not :skip
 
 fn SmallItem.as_item(self) -> Item {
-  if @score == 6 { required(@section, @words) } else { item(@section, @words, @score) }
+  if @mark is :must { required(@section, @words) } else { item(@section, @words, @mark.points) }
 }
 
 type SmallItems = List<SmallItem> where it.size <= 8

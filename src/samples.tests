@@ -5,12 +5,25 @@ import ./body { Body }
 import ./mailbox { Mailbox }
 import ./scores { Mark }
 
-// Returns one message as it's stored in an mbox file. `header` has any extra lines of its header.
-pub fn mail(subject: Str, text: Str, header: Str = "") -> Text {
+// The From line that comes before each of these messages.
+pub const separator = "From a@example.org Mon Jan  4 09:00:00 2027\n"
+
+// Returns one message as it's stored in an mbox file. `part` is what it holds, such as a
+// `multipart`, and `header` has any extra lines of its header.
+pub fn mail_with(subject: Str, part: Str, header: Str = "") -> Text {
   var stored = List<u8>()
-  mbox.write(mbox.Message { bytes: concat(["Subject: {subject}\n{header}\n{text}"]) }, edit stored)
-  stored.utf8_lossy()
+  mbox.write(mbox.Message { bytes: concat(["Subject: {subject}\n{header}{part}"]) }, edit stored)
+  separator + (stored.utf8_lossy().cut('\n').1 else panic("it has a From line of its own"))
 }
+
+pub fn mail(subject: Str, text: Str, header: Str = "") -> Text {
+  mail_with(subject, "\n{text}", header)
+}
+
+// Their ids are 1e6ee32d and 133436e9.
+pub fn fair_mail() -> Text { mail("[Events] Fair", "Saturday at ten.") }
+pub fn parking_mail() -> Text { mail("[Letters] Parking", "We need more of it.") }
+pub fn fair_and_parking() -> List<Text> { [fair_mail(), parking_mail()] }
 
 // The file arrives in small chunks, so that each message spans several.
 pub fn mailbox_of(messages: [Text]) -> Mailbox {
@@ -46,4 +59,16 @@ pub fn written(mark: Mark) -> Text {
     :skip => "skip"
     :blank => "?"
   }
+}
+
+// Marks for generated items. The scores are few and small, so that ties are common.
+pub table SmallMark | text: Str | points: u32 {
+  zero              | "0"       | 0
+  one               | "1"       | 1
+  two               | "2"       | 2
+  three             | "3"       | 3
+  four              | "4"       | 4
+  five              | "5"       | 5
+  must              | "must"    | 0
+  skip              | "skip"    | 0
 }

@@ -1,18 +1,22 @@
 import ./mailbox { Submission }
+import ./samples { SmallMark }
 
-// The numbers are small so that ties and exact fits are common. A score of 5 stands for must.
-type Small { section: Size, words: Size, score: u32 }
-  where section < 3 and 1 <= words <= 8 and score <= 5
+// The numbers are small so that ties and exact fits are common.
+type Small { section: Size, words: Size, mark: SmallMark }
+  where section < 3 and 1 <= words <= 8 and mark.points <= 4 and mark is not :skip
 
 type Smalls = List<Small> where it.size <= 7
 type SmallBudget = Size where it <= 24
 
 fn candidates_from(drawn: [Small]) -> List<Candidate> {
   var candidates = List<Candidate>()
-  for at, Small { section, words, score } in drawn.sorted_by(small => small.section) {
+  for at, Small { section, words, mark } in drawn.sorted_by(small => small.section) {
     body = "word ".repeat(words)
     submission = Submission { id: "{at}", section, title: "Item", body, words }
-    candidates.push(Candidate { submission, value: if score == 5 { :must } else { :score(score) } })
+    candidates.push(Candidate {
+      submission,
+      value: if mark is :must { :must } else { :score(mark.points) },
+    })
   }
 
   candidates

@@ -1,5 +1,5 @@
 import codec
-import ./samples { leaf, mail, mailbox_of, multipart, written }
+import ./samples { fair_and_parking, leaf, mail, mailbox_of, mail_with, multipart, written }
 import ./short_sheet
 
 fn fair_and_choir() -> Mailbox {
@@ -55,15 +55,8 @@ test "a sender's name stays on its line, and a blank one is left out" {
 const fair = "1e6ee32d"
 const parking = "133436e9"
 
-fn fair_and_parking() -> Mailbox {
-  mailbox_of([
-    mail("[Events] Fair", "Saturday at ten."),
-    mail("[Letters] Parking", "We need more of it."),
-  ])
-}
-
 // Returns a line for each candidate.
-fn read_back(sheet: Str, box: Mailbox = fair_and_parking()) -> List<Text> {
+fn read_back(sheet: Str, box: Mailbox = mailbox_of(fair_and_parking())) -> List<Text> {
   scored = apply(sheet, box)
   scored.candidates.map(one => {
     Submission { section, title, body: text, words: count, .. } = one.submission
@@ -120,7 +113,7 @@ test "an item that isn't in the mailbox is reported, and otherwise ignored" {
   gone = each("@@ 9 00 [LETTERS] Gone\nText", "@@ 9 00 [LETTERS] No words", "@@ ? 00 [LETTERS] A")
   sheet = "{gone}\n@@ 1 {fair} [Events] Fair\nCome\n@@ 2 {parking} [Letters] Parking\nMore"
   expect read_back(sheet) == ["1|Events|Fair|1|Come", "2|Letters|Parking|1|More"]
-  expect apply(sheet, fair_and_parking()).unknown_ids == ["00"]
+  expect apply(sheet, mailbox_of(fair_and_parking())).unknown_ids == ["00"]
 }
 
 test "must on ids that aren't in the mailbox is refused, ahead of items that are unfinished" {
@@ -257,8 +250,7 @@ data Sent {
 
 fn Sent.stored(self) -> Text {
   content = multipart("mixed", [encoded_part(joined(@text)), encoded_part(@second_part)])
-  header = "From: {encoded(joined(@sender))}\nSubject: {encoded(joined(@subject))}"
-  "From - Mon Jan  4 09:00:00 2027\n{header}\n{content}\n\n"
+  mail_with(encoded(joined(@subject)), content, "From: {encoded(joined(@sender))}\n")
 }
 
 fn Sent.mark(self) -> Mark {
