@@ -90,57 +90,6 @@ test "a message has words if either version has, and the plain one comes first" 
 
 fn unread_in(message: Str) -> List<Text> { body_of(message).unread }
 
-test "another version of the text isn't an attachment" {
-  page = leaf("text/html", "Hello", "; name=message.html")
-  version = each(
-    page,
-    multipart("related", [page, file("image/png", "logo.png")]),
-    leaf(each("text/enriched", "application/rtf", "text/watch-html"), "Hello"),
-  )
-
-  expect unread_in(multipart("alternative", [plain(each("Hello", "")), version])).is_empty()
-}
-
-test "a document that's sent as a version of the text is still an attachment" {
-  (version, name) = each(
-    (leaf("application/pdf", "%PDF"), "application/pdf"),
-    (leaf("text/calendar", "BEGIN:VCALENDAR"), "text/calendar"),
-    (leaf("message/rfc822", plain("Hello")), "message/rfc822"),
-    (leaf("text/rtf", "Minutes", "; name=minutes.rtf"), "minutes.rtf"),
-    (file("text/html", "minutes.html"), "minutes.html"),
-  )
-
-  expect unread_in(multipart("alternative", [plain("Hello"), version])) == [name]
-}
-
-test "text that has a file name is only an attachment if it isn't read" {
-  named = leaf("text/plain", "Hello", "; name=notice.txt")
-  expect unread_in(named).is_empty()
-  expect unread_in(multipart("mixed", [plain("See below."), named])) == ["notice.txt"]
-}
-
-test "a uuencoded file is an attachment, and the text around it isn't" {
-  text = "{each("", "Before\n")}begin 644 minutes.pdf\n#0V%T\n`\nend\nAfter\n"
-  expect unread_in(leaf("text/plain", text, each("", "; name=notice.txt"))) == ["minutes.pdf"]
-}
-
-test "a name that can't be decoded gives way to the type" {
-  expect unread_in(leaf("application/pdf", "%PDF", "; name*=bogus''a.pdf")) == ["application/pdf"]
-}
-
-test "a file gets a warning however deeply it's nested" {
-  (depth, name) = each((100, "minutes.pdf"), (101, "multipart/mixed"))
-  var message = file("application/pdf", "minutes.pdf")
-  for _ in 0..depth { message = multipart("mixed", [message]) }
-  expect unread_in(message) == [name]
-}
-
-test "HTML that has the only words of a notice is an attachment, if a footer is read in its place" {
-  (page, names) = each(("<p>Lost cat</p>", "text/html"), ("<div><br></div>", ""))
-  notice = multipart("alternative", [plain(""), leaf("text/html", page)])
-  expect unread_in(multipart("mixed", [notice, plain("List footer")])).join(", ") == names
-}
-
 test "a footer that's sent as a last version is an attachment, and isn't the text" {
   page = leaf("text/html", "<p>Saturday at ten.</p>")
   expect body_of(multipart("alternative", [plain("Saturday at ten."), page, plain("List footer")]))
@@ -151,13 +100,6 @@ test "a footer that's sent as a last version is an attachment, and isn't the tex
 fn bundle(page: Str, others: [Text], at: Size) -> Text {
   root = leaf("text/html", page, "\nContent-ID: <page>")
   multipart("related", others[..at] + [root] + others[at..], `; type="text/html"; start="<page>"`)
-}
-
-test "a text file is an attachment if it comes before the HTML that it's bundled with" {
-  minutes = leaf("text/plain", "The vote was 5-2.", "; name=minutes.txt")
-  versions = [plain("See the minutes."), bundle("See the minutes.", [minutes], 1)]
-  expect body_of(multipart("alternative", versions))
-    == Body { text: "See the minutes.", is_damaged: false, unread: ["minutes.txt"] }
 }
 
 // The first two have the same words.
@@ -205,11 +147,15 @@ test "the first plain version with words is read, and any text that says somethi
   }
 }
 
-test "a notice in HTML is named if its plain version is blank, and a later version is read" {
-  later = leaf(each("text/plain", "text/html"), "List footer")
-  versions = [plain(""), leaf("text/html", "Lost cat"), later]
-  expect unread_in(multipart("alternative", versions)) == ["text/html"]
-  expect unread_in(multipart("alternative", versions).replace("List footer", "Lost cat")).is_empty()
+test "another version of the text isn't an attachment" {
+  page = leaf("text/html", "Hello", "; name=message.html")
+  version = each(
+    page,
+    multipart("related", [page, file("image/png", "logo.png")]),
+    leaf(each("text/enriched", "application/rtf", "text/watch-html"), "Hello"),
+  )
+
+  expect unread_in(multipart("alternative", [plain(each("Hello", "")), version])).is_empty()
 }
 
 test "a plain version that repeats the text gets no warning, even if a footer is read too" {
@@ -218,6 +164,19 @@ test "a plain version that repeats the text gets no warning, even if a footer is
   expect unread_in(multipart("alternative", [halves, whole])).is_empty()
   twice = multipart("alternative", [whole, whole])
   expect unread_in(multipart("mixed", [twice, plain("List footer")])).is_empty()
+}
+
+test "a notice in HTML is named if its plain version is blank, and a later version is read" {
+  later = leaf(each("text/plain", "text/html"), "List footer")
+  versions = [plain(""), leaf("text/html", "Lost cat"), later]
+  expect unread_in(multipart("alternative", versions)) == ["text/html"]
+  expect unread_in(multipart("alternative", versions).replace("List footer", "Lost cat")).is_empty()
+}
+
+test "HTML that has the only words of a notice is an attachment, if a footer is read in its place" {
+  (page, names) = each(("<p>Lost cat</p>", "text/html"), ("<div><br></div>", ""))
+  notice = multipart("alternative", [plain(""), leaf("text/html", page)])
+  expect unread_in(multipart("mixed", [notice, plain("List footer")])).join(", ") == names
 }
 
 test "a footer or a file that's beside the HTML doesn't make a plain version of it" {
@@ -230,4 +189,45 @@ test "a footer or a file that's beside the HTML doesn't make a plain version of 
   found =
     body_of(multipart("alternative", each([plain("Hello"), version], [version, plain("Hello")])))
   expect found.text == "Hello" and found.unread.join(" ") == names
+}
+
+test "a document that's sent as a version of the text is still an attachment" {
+  (version, name) = each(
+    (leaf("application/pdf", "%PDF"), "application/pdf"),
+    (leaf("text/calendar", "BEGIN:VCALENDAR"), "text/calendar"),
+    (leaf("message/rfc822", plain("Hello")), "message/rfc822"),
+    (leaf("text/rtf", "Minutes", "; name=minutes.rtf"), "minutes.rtf"),
+    (file("text/html", "minutes.html"), "minutes.html"),
+  )
+
+  expect unread_in(multipart("alternative", [plain("Hello"), version])) == [name]
+}
+
+test "a text file is an attachment if it comes before the HTML that it's bundled with" {
+  minutes = leaf("text/plain", "The vote was 5-2.", "; name=minutes.txt")
+  versions = [plain("See the minutes."), bundle("See the minutes.", [minutes], 1)]
+  expect body_of(multipart("alternative", versions))
+    == Body { text: "See the minutes.", is_damaged: false, unread: ["minutes.txt"] }
+}
+
+test "text that has a file name is only an attachment if it isn't read" {
+  named = leaf("text/plain", "Hello", "; name=notice.txt")
+  expect unread_in(named).is_empty()
+  expect unread_in(multipart("mixed", [plain("See below."), named])) == ["notice.txt"]
+}
+
+test "a uuencoded file is an attachment, and the text around it isn't" {
+  text = "{each("", "Before\n")}begin 644 minutes.pdf\n#0V%T\n`\nend\nAfter\n"
+  expect unread_in(leaf("text/plain", text, each("", "; name=notice.txt"))) == ["minutes.pdf"]
+}
+
+test "a name that can't be decoded gives way to the type" {
+  expect unread_in(leaf("application/pdf", "%PDF", "; name*=bogus''a.pdf")) == ["application/pdf"]
+}
+
+test "a file gets a warning however deeply it's nested" {
+  (depth, name) = each((100, "minutes.pdf"), (101, "multipart/mixed"))
+  var message = file("application/pdf", "minutes.pdf")
+  for _ in 0..depth { message = multipart("mixed", [message]) }
+  expect unread_in(message) == [name]
 }
