@@ -147,40 +147,50 @@ expect_text err 'has to be saved as UTF-8'
 [ ! -e clipboard ] || { echo "a draft in Latin-1 was copied"; exit 1; }
 printf 'caf\351 one' | cmp - digest-*.txt
 
-# The draft is private, and in the folder where the command was run. Both commands that it prints for
-# carrying on work as they stand from another folder, whatever that one is called.
-ln -s "$PROGRAM" fakes/digest
-for folder in "my drafts" "Ann's" 'a$b;c'; do
-  mkdir "$folder"
-  (cd "$folder" && expect_exit 1 env EDITOR=add-words "$PROGRAM" resume --budget 7 ../expected)
-  ls -l "$folder"/digest-????????????????.txt > listing
-  expect_text listing '-rw-------'
-  expect_exit 0 env EDITOR=trim sh -c "$(sed -n 's/.*To carry on: //p' "$folder/err")"
-
-  (cd "$folder" && expect_exit 0 env EDITOR=true "$PROGRAM" resume --budget 7 ../expected)
-  expect_exit 0 env EDITOR=true sh -c "$(sed -n 's/.* and run: //p' "$folder/err")"
-done
-
-# Takes a folder and a name for the program, and runs it there on a draft that's over budget, and then
-# on one that's unchanged. Pasted into sh there, each command that it prints has to open that draft.
-expect_resumable() {
+# Takes a folder, a name for the program there, an editor, and the exit code that it leads to. The
+# draft has to be kept in that folder, privately. Pasted into sh as it stands, there or elsewhere, the
+# command that's printed has to open that draft with the same budget.
+expect_kept() {
   (
     cd "$1"
+    rm -f digest-*.txt
     cp "$top/expected" start
-    expect_exit 1 env EDITOR=add-words "$2" resume --budget 7 start
+    expect_exit "$4" env EDITOR="$3" "$2" resume --budget 7 start
     cp err said
-    expect_exit 0 env EDITOR=true sh -c "$(sed -n 's/.*To carry on: //p' err | sed 's/budget 7/budget 9/')"
-    expect_text "$top/clipboard" 'three more words'
+    cp digest-????????????????.txt "$top/kept"
+    ls -l digest-*.txt > listing
+    expect_text listing '-rw-------'
 
-    expect_exit 0 env EDITOR=true "$2" resume --budget 7 start
-    expect_exit 0 env EDITOR=add-words sh -c "$(sed -n 's/.* and run: //p' err | sed 's/budget 7/budget 9/')"
-    expect_text out '9 of 9 words'
+    pasted=$(sed -n 's/.*To carry on: //p; s/.* and run: //p' said)
+    for place in . "$top/elsewhere"; do
+      cd "$place"
+      rm -f "$top/seen" "$top/clipboard"
+      expect_exit 0 env EDITOR=look-and-trim sh -c "$pasted"
+      expect_text out '6 of 7 words'
+      cmp "$top/kept" "$top/seen"
+      cmp "$top/expected" "$top/clipboard"
+    done
   )
 }
 
-# The program needn't be on the PATH, and the folder's name needn't be one that can be printed.
+# A command is printed for a draft that's unchanged, and for one that's over budget.
+expect_resumable() {
+  expect_kept "$1" "$2" true 0
+  cmp expected kept
+  expect_kept "$1" "$2" add-words 1
+  expect_text kept 'three more words'
+}
+
 top=$PWD
-rm fakes/digest
+mkdir elsewhere
+printf '#!/bin/sh\ncp "$1" "%s/seen" && trim "$1"\n' "$top" > fakes/look-and-trim
+chmod +x fakes/look-and-trim
+for folder in "my drafts" "Ann's" 'a$b;c'; do
+  mkdir "$folder"
+  expect_resumable "$folder" "$PROGRAM"
+done
+
+# The program needn't be on the PATH, and the folder's name needn't be one that can be printed.
 cp "$PROGRAM" digest
 expect_resumable . ./digest
 for folder in "$(printf 'a\342\200\217b')" "$(printf 'caf\351')"; do
