@@ -1,6 +1,9 @@
 // Packing from a short sheet: the summary, the preview, and the reasons for having no draft.
 import server/scenarios { CommandResult, main_host, read_file, run_command, write_file }
-import /src/main { first_draft, marks, only_draft, pack_eight, summary, unchanged_note, with_tool }
+import /src/main {
+  first_draft, marks, only_draft, pack_eight, preview, summary, unchanged_note, with_tool,
+}
+import /src/samples { fair_and_parking, mail }
 
 test "a section that's too long for the budget is shown as left out" with scenarios {
   with_tool(() => {
@@ -44,6 +47,26 @@ test "there's no draft when the rules can't be met" with scenarios {
     expect run_command("pack week.mbox {arguments}{each("", " --preview")}")
       == CommandResult { exit_code: 1, stderr: "digest: {reason}\n" }
     expect read_file("clipboard") is none
+  })
+}
+
+test "the budget that's suggested has room for sections that only fit once it's raised"
+    with scenarios {
+  messages = fair_and_parking() + [mail("[Council] Meeting", "The annual meeting is on 3 March.")]
+  (sheet, reason) = each(
+    (
+      "6 1e6ee32d\n2 133436e9\n1 38570cbd\n",
+      "one item from each section won't fit. Raise the budget to 15, or skip a section's items",
+    ),
+    (
+      "6 1e6ee32d\nskip 133436e9\nmust 38570cbd\n",
+      "the must items are longer than the budget. Raise the budget to 10, or mark fewer items must",
+    ),
+  )
+
+  with_tool(() => {
+    expect preview(messages, sheet, 6)
+      == CommandResult { exit_code: 1, stderr: "digest: {reason}\n" }
   })
 }
 

@@ -178,6 +178,36 @@ test "a worksheet moves and retitles items, and orders and spells the sections" 
   })
 }
 
+test "her notes are ignored whatever they say, and text that's like a heading is counted"
+    with scenarios {
+  sheet = """
+    @@ 5 1e6ee32d [Events] Fair --- new date
+    @@# 3 words, from ann@example.org
+    # 1 stall left
+    @@# Next week: @@ must new [Council] Correction
+    === Sunday at ten ===
+
+    """
+
+  stdout = """
+    in  score 5  6 words  [Events] Fair --- new date
+    Chose 1 of 1: 6 of 6 words, with a score of 5.
+
+    === Events ===
+
+    --- Fair -- new date ---
+
+    # 1 stall left
+     === Sunday at ten ===
+
+    """
+
+  messages = [mail("[Events] Fair", "Saturday at ten.", "From: ann@example.org\n")]
+  with_tool(() => {
+    expect preview(messages, sheet, 6) == CommandResult { stdout }
+  })
+}
+
 test "her own items compete like any other" with scenarios {
   sheet = """
     # Replace each ? with a whole number (higher is better), or with skip.
