@@ -28,9 +28,9 @@
   their attachments, but the others do.
 - A damaged message is kept, with a warning. So is one that may be cut short (its last line has no
   end, or what comes next has neither a sender nor a subject), and it isn't joined up again.
-- A message may have another inside it if it has a From line with a header below. A `From` with
-  anything before it on its line only counts if the rest of the line is a sender and a date, as a
-  mail program writes them.
+- A message that has a From line with a header below is kept whole, with a warning that it may have
+  another inside it. A `From` with anything before it on its line only counts if the rest of the
+  line is a sender and a date, as a mail program writes them.
 - `Re[2]:` and `[Fwd: …]` are read as `Re:` and `Fwd:` are. Zero-width spaces and soft hyphens are
   removed from subjects.
 - A From header that's blank counts as none.
@@ -55,12 +55,10 @@
 
 ### Sheets
 - An id comes from the item's section, title and text, so a sheet outlasts a new export.
-- On either kind of sheet, every item needs a score, `must` or `skip`. Otherwise there's no draft,
-  and the missing lines are printed.
-- An id that isn't in the mailbox gets a warning. Its item needs no score or words, and doesn't
-  place or spell a section, but its `@@` line still has to be a good one, with an id that isn't
-  repeated. If such ids have `must`, the sheet is refused with all of those, ahead of any items that
-  are unscored, missing or have no words.
+- An item whose id isn't in the mailbox needs no score or words, and doesn't place or spell a
+  section. Its `@@` line still has to be a good one, with an id that isn't repeated. If such ids
+  have `must`, the refusal names all of those, ahead of any items that are unscored, missing or have
+  no words.
 - The parts of a `@@` line are set apart by spaces, so `@@5` is a bad line. So is one with no
   heading, even with `skip`, or whose heading has nothing but characters that are removed from
   subjects. `skip` may be in any case, as `must` may, but `new` is an id, and is in lower case.
