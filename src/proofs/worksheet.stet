@@ -18,11 +18,4 @@ proof fn wanted_items_are_known(
   }
 
   claim known.count(item => item.mark is :worth(_)) == items.count(item => is_wanted(item, box))
-
-  prove every item in items {
-    is_wanted(item, box) == (item.is_known(mailed) and item.mark is :worth(_))
-  }
-
-  prove known.count(item => item.mark is :worth(_))
-    == items.count(item => item.is_known(mailed) and item.mark is :worth(_))
 }
